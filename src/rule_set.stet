@@ -1,0 +1,126 @@
+// A team's description of how its blocks have to leave reset, and the rules that follow from it.
+import json { Json }
+import server/store
+
+pub const max_resets = 256
+pub const max_rules = 5_000
+
+// The most that any reader of JSON keeps exactly.
+pub const max_cycle = (1 << 53) - 1
+
+pub type SignalName = Text where 1 <= it.size <= 200
+pub type HoldCycles = Int where 1 <= it <= max_cycle
+pub type Bit = low | high
+
+// An output, and the level at which it's quiet.
+pub data Output is Json { signal: SignalName, level: Bit = :low }
+
+// One reset line, as a team describes it. `after` names the lines that have to deassert first.
+pub data Reset is Json {
+  signal: SignalName,
+  active: Bit,
+  min_hold: HoldCycles,
+  after: List<SignalName> = [],
+  quiet: List<Output> = [],
+}
+
+pub type Refusal =
+  | no_resets
+  | too_many_resets
+  | too_many_rules
+  | listed_twice(Text)
+  | unknown_reset(Text)
+  | order_loop(List<SignalName>)  // the lines that are in a loop, or that wait for one
+
+pub fn Refusal.message(self) -> Text {
+  match self {
+    :no_resets => "a rule set needs at least one reset line"
+    :too_many_resets => "a rule set may have at most {max_resets} reset lines"
+    :too_many_rules => "a rule set may have at most {max_rules} rules"
+    :listed_twice(name) => "{name} is listed twice"
+    :unknown_reset(name) => "{name} is named in an order, but isn't one of the reset lines"
+    :order_loop(names) =>
+      "the deassertion order has a loop, so these lines could never deassert: {names.join(", ")}"
+  }
+}
+
+// Only `RuleSet.of` makes one, so a rule set that was refused can't be saved.
+pub type RuleSet { pub readonly resets: List<Reset> }
+pub RuleSet is store.Row
+
+// Whether each of these lines waits for one of these lines. That's true of the lines of a loop, and
+// any group that it's true of has a loop in it.
+spec fn is_deadlock(group: [Reset]) -> Bool {
+  group.size > 0 and every reset in group {
+    any earlier in group { reset.after.has(earlier.signal) }
+  }
+}
+
+spec fn has_loop(resets: [Reset]) -> Bool {
+  any group: List<Reset> {
+    is_deadlock(group) and every reset in group { resets.has(reset) }
+  }
+}
+
+pub fn RuleSet.of(resets: [Reset]) -> RuleSet {
+  claim if succeeds { result.resets == resets and not has_loop(resets) }
+  claim if fails Refusal.order_loop(_) { has_loop(resets) }
+
+  check_size(resets)
+  check_names(resets)
+  stuck = never_released(resets)
+  if not stuck.is_empty() { fail Refusal.order_loop(stuck.map(reset => reset.signal)) }
+  RuleSet { resets }
+}
+
+fn check_size(resets: [Reset]) {
+  if resets.is_empty() { fail Refusal.no_resets }
+  if resets.size > max_resets { fail Refusal.too_many_resets }
+  rule_count = resets.sum(reset => 2 + reset.after.size + reset.quiet.size)
+  if rule_count > max_rules { fail Refusal.too_many_rules }
+}
+
+fn check_names(resets: [Reset]) {
+  lines = distinct_names(resets.map(reset => reset.signal))
+  for reset in resets {
+    _ = distinct_names(reset.quiet.map(output => output.signal))
+    for earlier in distinct_names(reset.after) {
+      if not lines.has(earlier) { fail Refusal.unknown_reset(earlier) }
+    }
+  }
+}
+
+fn distinct_names(names: [SignalName]) -> Set<SignalName> {
+  var seen = Set<SignalName>()
+  for name in names {
+    if seen.has(name) { fail Refusal.listed_twice(name) }
+    seen.add(name)
+  }
+
+  seen
+}
+
+// Releases each line that waits for no other, again and again, and returns those that are left.
+fn never_released(resets: [Reset]) -> List<Reset> {
+  claim result.is_empty() == not has_loop(resets)
+
+  var waiting = copy resets
+  loop {
+    invariant every reset in waiting { resets.has(reset) }
+    invariant every group: List<Reset> {
+      if is_deadlock(group) and (every reset in group { resets.has(reset) }) {
+        every reset in group { waiting.has(reset) }
+      }
+    }
+
+    names = Set.of(waiting.map(reset => reset.signal))
+    blocked = waiting.filter(reset => reset.after.any(earlier => names.has(earlier)))
+    if blocked.size == waiting.size {
+      prove every reset in waiting { reset.after.any(earlier => names.has(earlier)) }
+      prove waiting.is_empty() or is_deadlock(waiting)
+      return waiting
+    }
+
+    waiting = blocked
+  }
+}
