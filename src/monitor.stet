@@ -1,0 +1,104 @@
+// Follows one rule through a trace, a cycle at a time, in constant memory.
+import ./rule { Level, Line, Rule, Sample, breaks_at, fails_at, is_asserted }
+import ./rule_set { Bit }
+
+type Phase = asserted | released | unknown
+
+table phase_of(active: Bit, level: Level) -> Phase {
+  _     | :other => :unknown
+  :low  | :low   => :asserted
+  :high | :high  => :asserted
+  _     | _      => :released
+}
+
+table has_left_reset(before: Phase, now: Phase) -> Bool {
+  :asserted | :released or :unknown => true
+  :unknown  | :released             => true
+  _         | _                     => false
+}
+
+pub type Monitor {
+  pub readonly rule: Rule,
+  pub readonly seen: ProofOnly<List<Sample>> = proof_only([]),
+  cycles: Size = 0,
+  last: Sample? = none,
+  held: Size = 0,  // how many of the latest cycles had the line asserted
+  was_asserted: Bool = false,
+  was_earlier_asserted: Bool = false,
+  first_break: Size? = none,
+}
+  claim @cycles == @seen.size and @last == @seen.last()
+  claim is_last_hold(@rule.line, @seen, @held)
+  claim @was_asserted == any sample in @seen { is_asserted(@rule.line, sample.line) }
+  claim if @rule.demand is :after(earlier) {
+    @was_earlier_asserted == any sample in @seen { is_asserted(earlier, sample.second) }
+  }
+  claim if @first_break is some(at) { breaks_at(@rule, @seen, at) }
+  claim every at in 0..(@first_break else @cycles) { not breaks_at(@rule, @seen, at) }
+
+spec fn is_last_hold(line: Line, samples: [Sample], held: Int) -> Bool {
+  0 <= held <= samples.size
+    and (every i in samples.size - held..samples.size { is_asserted(line, samples[i].line) })
+    and (held == samples.size or not is_asserted(line, samples[samples.size - held - 1].line))
+}
+
+pub fn Monitor.new(take rule: Rule) -> Monitor {
+  claim result.rule == old rule and result.seen.size == 0
+
+  Monitor { rule }
+}
+
+pub fn Monitor.observe(edit self, sample: Sample) {
+  claim @rule == old @rule and @seen == old @seen + [sample]
+
+  if @first_break is none and @is_broken_by(sample) { @first_break = @cycles }
+  is_held = phase_of(@rule.line.active, sample.line) is :asserted
+  @held = if is_held { @held + 1 } else { 0 }
+  if is_held { @was_asserted = true }
+  if @rule.demand is :after(earlier) and phase_of(earlier.active, sample.second) is :asserted {
+    @was_earlier_asserted = true
+  }
+
+  @last = sample
+  @cycles += 1
+  @seen = proof_only(@seen + [sample])
+}
+
+fn Monitor.is_broken_by(self, next: Sample) -> Bool {
+  claim result == breaks_at(@rule, @seen + [next], @cycles)
+
+  active = @rule.line.active
+  now = phase_of(active, next.line)
+  match @rule.demand {
+    :hold(minimum) =>
+      @last is some(last) and has_left_reset(phase_of(active, last.line), now) and @held < minimum
+    :deassert => false
+    :after(earlier) => {
+      last = @last else return false
+      has_gone_first = @was_earlier_asserted
+        and phase_of(earlier.active, last.second) is :released
+        and phase_of(earlier.active, next.second) is :released
+      has_left_reset(phase_of(active, last.line), now) and not has_gone_first
+    }
+    :quiet(output) => {
+      quiet: Level = if output.level is :low { :low } else { :high }
+      now is not :released and next.second != quiet
+    }
+  }
+}
+
+// The first cycle at which the rule fails if the trace ends here, counting from 0.
+pub fn Monitor.first_violation(self) -> Size? {
+  claim if result is some(at) { at < @seen.size and fails_at(@rule, @seen, at) }
+  claim every at in 0..(result else @seen.size) { not fails_at(@rule, @seen, at) }
+
+  if @first_break is some(at) { return at }
+  last = try @last
+  is_undone = match @rule.demand {
+    :hold(_) => not @was_asserted
+    :deassert => phase_of(@rule.line.active, last.line) is not :released
+    :after(_) | :quiet(_) => false
+  }
+
+  if is_undone { @cycles - 1 } else { none }
+}

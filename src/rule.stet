@@ -1,0 +1,114 @@
+// One rule, and what it means for it to fail at a cycle. The spec functions here are never run.
+// They're what monitor.stet and checker.stet are proved against, so they share no code with those.
+import ./rule_set { Bit, HoldCycles, Output, RuleSet, SignalName }
+
+// A signal's value in one cycle. `other` has an x or a z in it, or is a bus that isn't zero.
+pub type Level = low | high | other
+
+pub data Line { signal: SignalName, active: Bit }
+
+pub type Demand =
+  | hold(HoldCycles)  // It's asserted for this long before each time that it leaves reset.
+  | deassert          // It ends up released.
+  | after(Line)       // It leaves reset only once this other line has.
+  | quiet(Output)     // This output is quiet unless the line is released.
+
+pub data Rule { line: Line, demand: Demand }
+
+// A saved report refers to its rules by their place in this list, so the order can't change.
+pub fn rules_of(rule_set: RuleSet) -> List<Rule> {
+  var rules = List<Rule>()
+  for reset in rule_set.resets {
+    line = Line { signal: reset.signal, active: reset.active }
+    rules.push(Rule { line, demand: :hold(reset.min_hold) })
+    rules.push(Rule { line, demand: :deassert })
+    for name in reset.after {
+      earlier = rule_set.resets.first_where(each => each.signal == name)
+        else panic("a rule set's order names only its own lines")
+      rules.push(Rule { line, demand: :after(Line { signal: name, active: earlier.active }) })
+    }
+
+    for output in reset.quiet { rules.push(Rule { line, demand: :quiet(output) }) }
+  }
+
+  rules
+}
+
+// What a rule sees in one cycle: its own line, and the earlier line or the output that it names.
+pub data Sample { line: Level, second: Level }
+
+pub spec fn is_asserted(line: Line, level: Level) -> Bool {
+  (line.active is :low and level is :low) or (line.active is :high and level is :high)
+}
+
+// A line whose level is unknown is neither asserted nor released.
+pub spec fn is_released(line: Line, level: Level) -> Bool {
+  (line.active is :low and level is :high) or (line.active is :high and level is :low)
+}
+
+pub spec fn is_quiet(output: Output, level: Level) -> Bool {
+  (output.level is :low and level is :low) or (output.level is :high and level is :high)
+}
+
+// A line that passes through an unknown level may have left reset at either end of it.
+pub spec fn leaves_reset(line: Line, samples: [Sample], at: Int) -> Bool {
+  0 < at < samples.size and (
+    (is_asserted(line, samples[at - 1].line) and not is_asserted(line, samples[at].line))
+      or (not is_released(line, samples[at - 1].line) and is_released(line, samples[at].line))
+  )
+}
+
+// Whether what has happened up to and including cycle `at` breaks the rule there.
+pub spec fn breaks_at(rule: Rule, samples: [Sample], at: Int) -> Bool {
+  0 <= at < samples.size and match rule.demand {
+    :hold(cycles) => leaves_reset(rule.line, samples, at) and not (
+      cycles <= at and every i in at - cycles..at { is_asserted(rule.line, samples[i].line) }
+    )
+    :deassert => false
+    :after(earlier) => leaves_reset(rule.line, samples, at) and not (
+      is_released(earlier, samples[at - 1].second)
+        and is_released(earlier, samples[at].second)
+        and any i in 0..at { is_asserted(earlier, samples[i].second) }
+    )
+    :quiet(output) =>
+      not is_released(rule.line, samples[at].line) and not is_quiet(output, samples[at].second)
+  }
+}
+
+// Whether the trace ends without something that the rule needs: a reset, or its release.
+pub spec fn is_left_undone(rule: Rule, samples: [Sample]) -> Bool {
+  samples.size > 0 and match rule.demand {
+    :hold(_) => every sample in samples { not is_asserted(rule.line, sample.line) }
+    :deassert => not is_released(rule.line, samples[samples.size - 1].line)
+    :after(_) | :quiet(_) => false
+  }
+}
+
+// `at` counts from the trace's first cycle. What was left undone fails at its last.
+pub spec fn fails_at(rule: Rule, samples: [Sample], at: Int) -> Bool {
+  breaks_at(rule, samples, at) or (at == samples.size - 1 and is_left_undone(rule, samples))
+}
+
+// A line is asserted for exactly `held` cycles from `start`, and released before and after that. It
+// fails its hold rule only if that's less than the minimum, and then just where it deasserts.
+pub proof fn minimum_is_exact(
+  line: Line,
+  minimum: HoldCycles,
+  samples: [Sample],
+  start: Size,
+  held: Size,
+) {
+  require held >= 1 and start + held < samples.size
+  require every i, sample in samples {
+    if start <= i < start + held {
+      is_asserted(line, sample.line)
+    } else {
+      is_released(line, sample.line)
+    }
+  }
+
+  claim every at in 0..samples.size {
+    fails_at(Rule { line, demand: :hold(minimum) }, samples, at)
+      == (held < minimum and at == start + held)
+  }
+}
