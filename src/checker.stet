@@ -1,0 +1,129 @@
+// Checks all of a rule set's rules against a trace's rows, and gives the verdict.
+import ./monitor { Monitor }
+import ./rule { Level, Rule, Sample, fails_at }
+import ./rule_set { max_cycle }
+
+pub type Cycle = Int where 0 <= it <= max_cycle
+
+// `first_violations` has an entry for each rule, which is none if the rule held.
+pub data Findings { first_cycle: Cycle, last_cycle: Cycle, first_violations: List<Cycle?> }
+
+pub fn Findings.is_clean(self) -> Bool { @first_violations.all(cycle => cycle is none) }
+
+pub data MissingSignal { name: Text }
+
+// The signal whose level is a sample's `second`. A rule about one line doesn't look at that.
+fn second_signal(rule: Rule) -> Str {
+  claim if rule.demand is :after(earlier) { result == earlier.signal }
+  claim if rule.demand is :quiet(output) { result == output.signal }
+
+  match rule.demand {
+    :after(earlier) => earlier.signal
+    :quiet(output) => output.signal
+    :hold(_) | :deassert => rule.line.signal
+  }
+}
+
+// A monitor, and where in a row its two signals are.
+type Probe { monitor: Monitor, line_at: Size, second_at: Size }
+
+spec fn is_wired(probe: Probe, signals: [Text]) -> Bool {
+  probe.line_at < signals.size
+    and probe.second_at < signals.size
+    and signals[probe.line_at] == probe.monitor.rule.line.signal
+    and signals[probe.second_at] == second_signal(probe.monitor.rule)
+}
+
+spec fn has_seen(probe: Probe, rows: [List<Level>]) -> Bool {
+  probe.monitor.seen.size == rows.size and every at, row in rows {
+    row.get(probe.line_at) == probe.monitor.seen[at].line
+      and row.get(probe.second_at) == probe.monitor.seen[at].second
+  }
+}
+
+// `rows` is the trace so far, with a level for each of `signals` in each row.
+pub type Checker {
+  pub readonly signals: List<Text>,
+  pub readonly first_cycle: Cycle,
+  pub readonly cycles: Size = 0,
+  rows: ProofOnly<List<List<Level>>> = proof_only([]),
+  probes: List<Probe>,
+}
+  claim @cycles == @rows.size
+  claim every probe in @probes { is_wired(probe, @signals) and has_seen(probe, @rows) }
+
+spec fn Checker.rules(self) -> [Rule] { @probes.map(probe => probe.monitor.rule) }
+
+pub fn Checker.new(rules: [Rule], signals: [Text], first_cycle: Cycle) -> Checker {
+  claim if succeeds { result.rules() == rules and result.signals == signals }
+  claim if succeeds { result.first_cycle == first_cycle and result.cycles == 0 }
+
+  var probes = List<Probe>()
+  for at, rule in rules {
+    invariant probes.map(probe => probe.monitor.rule) == rules[..at]
+    invariant every probe in probes { is_wired(probe, signals) and probe.monitor.seen.size == 0 }
+
+    line_at = place_of(rule.line.signal, signals)
+    second_at = place_of(second_signal(rule), signals)
+    probes.push(Probe { monitor: Monitor(rule), line_at, second_at })
+  }
+
+  Checker { signals, first_cycle, probes }
+}
+
+fn place_of(name: Str, signals: [Text]) -> Size {
+  signals.find_where(signal => signal == name) else fail MissingSignal { name }
+}
+
+// Adds the next cycle.
+pub fn Checker.add(edit self, row: [Level]) {
+  require row.size == @signals.size
+  claim @rows == old @rows + [copy row] and @rules() == (old self).rules()
+  claim @signals == old @signals and @first_cycle == old @first_cycle
+
+  for edit probe in @probes {
+    probe.monitor.observe(Sample { line: row[probe.line_at], second: row[probe.second_at] })
+  }
+
+  @cycles += 1
+  @rows = proof_only(@rows + [copy row])
+}
+
+// Whether the rule in place `index` fails at this cycle, by the trace's own numbers.
+spec fn Checker.fails_in(self, index: Int, cycle: Int) -> Bool {
+  0 <= index < @probes.size
+    and fails_at(@probes[index].monitor.rule, @probes[index].monitor.seen, cycle - @first_cycle)
+}
+
+pub fn Checker.findings(self) -> Findings {
+  require @cycles > 0 and @first_cycle + @cycles - 1 <= max_cycle
+  claim result.first_cycle == @first_cycle and result.last_cycle == @first_cycle + @cycles - 1
+  claim result.first_violations.size == @rules().size
+
+  // A violation is real, and there's none before it.
+  claim every index, first in result.first_violations {
+    if first is some(reported) {
+      @fails_in(index, reported)
+        and every cycle in @first_cycle..reported { not @fails_in(index, cycle) }
+    }
+  }
+
+  // A rule is shown as held, and a trace as clean, only if there's no violation at all.
+  claim every index, first in result.first_violations {
+    if first is none {
+      every cycle in @first_cycle..=result.last_cycle { not @fails_in(index, cycle) }
+    }
+  }
+
+  claim result.is_clean() == every index in 0..@rules().size {
+    every cycle in @first_cycle..=result.last_cycle { not @fails_in(index, cycle) }
+  }
+
+  Findings {
+    first_cycle: @first_cycle,
+    last_cycle: @first_cycle + @cycles - 1,
+    first_violations: @probes.map(probe => {
+      Cycle(@first_cycle + try probe.monitor.first_violation())
+    }),
+  }
+}
