@@ -17,11 +17,7 @@ fn second_signal(rule: Rule) -> Str {
   claim if rule.demand is :after(earlier) { result == earlier.signal }
   claim if rule.demand is :quiet(output) { result == output.signal }
 
-  match rule.demand {
-    :after(earlier) => earlier.signal
-    :quiet(output) => output.signal
-    :hold(_) | :deassert => rule.line.signal
-  }
+  rule.other_signal() else rule.line.signal
 }
 
 // A monitor, and where in a row its two signals are.

@@ -15,6 +15,15 @@ pub type Demand =
 
 pub data Rule { line: Line, demand: Demand }
 
+// The earlier line or the output that the rule names, if it's about two signals.
+pub fn Rule.other_signal(self) -> Str? {
+  match @demand {
+    :after(earlier) => earlier.signal
+    :quiet(output) => output.signal
+    :hold(_) | :deassert => none
+  }
+}
+
 // A saved report refers to its rules by their place in this list, so the order can't change.
 pub fn rules_of(rule_set: RuleSet) -> List<Rule> {
   var rules = List<Rule>()
