@@ -1,7 +1,9 @@
 // These tests run the real server on a simulated network, disk and clock.
+import json
+import tasks
 import server/access_test { Customer }
 import server/request_search
-import server/scenarios { TestClient, anonymous, as_user }
+import server/scenarios { Reply, TestClient, anonymous, as_user, day, wait }
 
 fn with_server(scenario: fn()) { scenarios.run(main, scenario) }
 
@@ -9,10 +11,38 @@ fn sign_up(name: Str) -> TestClient {
   as_user(name).with_login(anonymous().post("/join", "name={name}&password={name}+password", :form))
 }
 
-fn log_in(name: Str) -> TestClient {
-  as_user(name)
-    .with_login(anonymous().post("/login", "name={name}&password={name}+password", :form))
+// Returns the new team's path.
+fn found_team(owner: TestClient) -> Text {
+  "/teams/{owner.post("/teams", json.object().put("name", owner.name).finish()).text_at("id")}"
 }
+
+fn invite(owner: TestClient, team: Str) -> Text {
+  owner.post("{team}/invitations", "").text_at("code")
+}
+
+fn accept(person: TestClient, code: Str) -> Reply {
+  person.post("/memberships", json.object().put("code", code).finish())
+}
+
+// Returns the path of someone's seat in a team.
+fn seat_of(person: TestClient, team: Str) -> Text {
+  list = person.get("{team}/members")
+  for at in 0..list.int_at("members.size") {
+    if list.text_at("members.{at}.name") == person.name {
+      return "{team}/members/{list.text_at("members.{at}.id")}"
+    }
+  }
+
+  panic("they aren't in the team")
+}
+
+fn add_member(owner: TestClient, team: Str, person: TestClient) -> Text {
+  expect accept(person, invite(owner, team)).status() == 201
+  seat_of(person, team)
+}
+
+const as_owner = `{"role":"owner"}`
+const as_member = `{"role":"member"}`
 
 test "anyone who has signed in may found a team" with scenarios {
   with_server(() => {
@@ -23,15 +53,84 @@ test "anyone who has signed in may found a team" with scenarios {
   })
 }
 
+test "an owner invites and removes members, and a member can only leave" with scenarios {
+  with_server(() => {
+    (ann, bo, cy) = (sign_up("ann"), sign_up("bo"), sign_up("cy"))
+    team = found_team(ann)
+    expect bo.get("{team}/members").status() == 404
+    (bo_seat, cy_seat) = (add_member(ann, team, bo), add_member(ann, team, cy))
+    expect bo.get("/teams").text_at("teams.0.role") == "member"
+
+    expect bo.post("{team}/invitations", "").status() == 403
+    expect bo.put(bo_seat, as_owner).status() == 403
+    expect bo.delete(cy_seat).status() == 403
+    expect bo.delete(bo_seat).status() == 204
+    expect ann.delete(cy_seat).status() == 204
+    expect cy.get("/teams").int_at("teams.size") == 0
+  })
+}
+
+test "when two people use one invitation at once, only one gets in" with scenarios {
+  with_server(() => {
+    (ann, others) = (sign_up("ann"), [sign_up("bo"), sign_up("cy")])
+    code = invite(ann, found_team(ann))
+    expect accept(ann, code).status() == 409
+    statuses = simulate(only: [], () => tasks.map(others, other => accept(other, code).status()))
+    expect statuses.sorted() == [201, 404]
+  })
+}
+
+test "an invitation ends in a week, or once it's withdrawn or its maker isn't an owner"
+    with scenarios {
+  with_server(() => {
+    (ann, bo, cy) = (sign_up("ann"), sign_up("bo"), sign_up("cy"))
+    team = found_team(ann)
+    bo_seat = add_member(ann, team, bo)
+    _ = ann.put(bo_seat, as_owner)
+    code = invite(bo, team)
+    match each(0..4) {
+      0 => wait(7 * day)
+      1 => _ = ann.delete("{team}/invitations")
+      2 => _ = ann.put(bo_seat, as_member)
+      else => _ = ann.delete(bo_seat)
+    }
+
+    expect accept(cy, code).status() == 404
+  })
+}
+
+test "when both owners step down at once, one has to stay" with scenarios {
+  with_server(() => {
+    (ann, bo) = (sign_up("ann"), sign_up("bo"))
+    team = found_team(ann)
+    owners = [(ann, seat_of(ann, team)), (bo, add_member(ann, team, bo))]
+    expect ann.put(owners[1].1, as_owner).status() == 204
+    statuses = simulate(only: [], () => {
+      tasks.map(owners, ((owner, seat)) => owner.put(seat, as_member).status())
+    })
+
+    expect statuses.sorted() == [204, 409]
+  })
+}
+
 // The tests below find each route by themselves. A customer is a team.
 fn set_up_customer(name: Str) -> Customer {
-  (owner, spare) = (sign_up(name), log_in(name))
-  Customer { people: [owner], leavers: [(spare, spare.new_request("POST", "/logout", ""))] }
+  (owner, member, spare) = (sign_up(name), sign_up("{name}-member"), sign_up("{name}-spare"))
+  team = found_team(owner)
+  _ = add_member(owner, team, member)
+  spare_seat = add_member(owner, team, spare)
+  _ = owner.put(spare_seat, as_owner)
+  Customer {
+    people: [owner, member],
+    leavers: [(spare, owner.new_request("DELETE", spare_seat, ""))],
+  }
 }
 
 test "each route keeps teams apart" with scenarios {
   set_time_limit(5m)
-  access_test.run(with_server, set_up_customer)
+
+  // An invitation is meant to work for whoever is given it.
+  access_test.run(with_server, set_up_customer, [:shared_input("POST /memberships", "code")])
 }
 
 test "no sequence of requests breaks a rule" (seed: request_search.Seed) with scenarios {

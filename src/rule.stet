@@ -61,24 +61,22 @@ pub spec fn is_quiet(output: Output, level: Level) -> Bool {
 
 // A line that passes through an unknown level may have left reset at either end of it.
 pub spec fn leaves_reset(line: Line, samples: [Sample], at: Int) -> Bool {
-  0 < at < samples.size and (
-    (is_asserted(line, samples[at - 1].line) and not is_asserted(line, samples[at].line))
-      or (not is_released(line, samples[at - 1].line) and is_released(line, samples[at].line))
-  )
+  0 < at < samples.size
+    and ((is_asserted(line, samples[at - 1].line) and not is_asserted(line, samples[at].line))
+      or (not is_released(line, samples[at - 1].line) and is_released(line, samples[at].line)))
 }
 
 // Whether what has happened up to and including cycle `at` breaks the rule there.
 pub spec fn breaks_at(rule: Rule, samples: [Sample], at: Int) -> Bool {
   0 <= at < samples.size and match rule.demand {
-    :hold(cycles) => leaves_reset(rule.line, samples, at) and not (
-      cycles <= at and every i in at - cycles..at { is_asserted(rule.line, samples[i].line) }
-    )
+    :hold(cycles) => leaves_reset(rule.line, samples, at)
+      and not (cycles <= at
+        and every i in at - cycles..at { is_asserted(rule.line, samples[i].line) })
     :deassert => false
-    :after(earlier) => leaves_reset(rule.line, samples, at) and not (
-      is_released(earlier, samples[at - 1].second)
+    :after(earlier) => leaves_reset(rule.line, samples, at)
+      and not (is_released(earlier, samples[at - 1].second)
         and is_released(earlier, samples[at].second)
-        and any i in 0..at { is_asserted(earlier, samples[i].second) }
-    )
+        and any i in 0..at { is_asserted(earlier, samples[i].second) })
     :quiet(output) =>
       not is_released(rule.line, samples[at].line) and not is_quiet(output, samples[at].second)
   }

@@ -5,6 +5,7 @@ import server/saved_state { Tx }
 import server/store
 
 pub const max_teams_per_founder = 100
+pub const max_members = 1_000
 
 // What people call a team, a rule set or a trace.
 pub type Name = Text where 1 <= it.size <= 200
@@ -18,9 +19,34 @@ pub TeamIndexes is store.Indexes<Text, Private<Team>> {
   }
 }
 
+pub type Role = owner | member
+pub data SeatIndexes { member: store.Index<Text>, owned_team: store.Index<Text> }
+
+pub SeatIndexes is store.Indexes<(Text, Text), Role> {
+  fn add_keys(edit self, key: (Text, Text), role: Role) {
+    (team, member) = key
+    @member.add(member)
+    if role is :owner { @owned_team.add(team) }
+  }
+}
+
+pub data Invitation { team: Text, inviter: Text, expires_at: Moment }
+pub data InvitationIndexes { team: store.Index<Text> }
+
+pub InvitationIndexes is store.Indexes<[u8; 32], Invitation> {
+  fn add_keys(edit self, _hash: [u8; 32], invitation: Invitation) { @team.add(invitation.team) }
+}
+
 // A `Private` row's owner is its team, and only access.stet can look inside it.
 pub type State {
   pub teams: store.Table<Text, Private<Team>, store.InMemory, TeamIndexes> = store.Table(),
+
+  // By team and member.
+  pub seats: store.Table<(Text, Text), Role, store.InMemory, SeatIndexes> = store.Table(),
+
+  // By the hash of the code.
+  pub invitations: store.Table<[u8; 32], Invitation, store.InMemory, InvitationIndexes> =
+    store.Table(),
 }
 
 pub State is store.Tables
@@ -33,7 +59,8 @@ pub State is saved_state.Stored {
   // This runs after every change. If a rule is broken, nothing is saved. A rule with a message is
   // one that a request may break, and it then gets 409 with that message.
   fn rules(before: State, after: State, edit tx: Tx) {
-    State { teams } = after  // A new table won't compile until it's listed here.
+    // A new table won't compile until it's listed here.
+    State { teams, seats: _, invitations: _ } = after
 
     tx.guard_rule(
       "a row is private to the team that it's filed under",
@@ -45,5 +72,42 @@ pub State is saved_state.Stored {
       teams.count_by(it => it.founder, tx.user_id) <= max_teams_per_founder,
       message: "You have founded too many teams.",
     )
+
+    guard_memberships(before, after, edit tx)
   }
+}
+
+fn guard_memberships(before: State, after: State, edit tx: Tx) {
+  State { seats, invitations, .. } = after
+
+  is_allowed = seats.all_changes(before.seats, ((team, member), old_role, role) => {
+    is_founding = not before.teams.has(team)
+    is_invited = role is some(:member)
+      and invitations.count_by(it => it.team, team)
+        < before.invitations.count_by(it => it.team, team)
+    if old_role is none { return member == tx.user_id and (is_founding or is_invited) }
+    (member == tx.user_id and role is none) or before.seats.get((team, tx.user_id)) is some(:owner)
+  })
+
+  tx.guard_rule("people join by invitation, and only an owner changes others' seats", is_allowed)
+
+  has_owner = seats.all_changes(before.seats, ((team, _), _, _) => {
+    seats.count_by(it => it.owned_team, team) > 0
+  })
+
+  tx.guard_rule("a team keeps an owner", has_owner, message: "A team needs an owner.")
+
+  has_room = invitations.all_new_values(
+    before.invitations,
+    row => row.team,
+    team => {
+      seats.count_under(team) + invitations.count_by(it => it.team, team) <= max_members
+    },
+  )
+
+  tx.guard_rule(
+    "a team has at most 1,000 members and invitations",
+    has_room,
+    message: "The team has too many members and invitations.",
+  )
 }

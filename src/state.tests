@@ -1,10 +1,14 @@
 // These tests break each rule in `State.rules` on purpose, since the routes never break most of
 // them.
+import sha256
 
-// Returns whether the rules let `user_id` make this edit, once Ann has founded the team "red".
+// Returns whether the rules let `user_id` make this edit, once Ann has founded the team "red" and
+// made one invitation, and Bo has joined by another.
 fn is_allowed(user_id: Str, make_edit: fn(edit State)) -> Bool {
   var before = State {}
   found(edit before, "red", "ann")
+  before.seats.put(("red", "bo"), :member)
+  invite(edit before, 0)
   var after = copy before, tx = saved_state.fake_tx(user_id, Moment.epoch())
   make_edit(edit after)
   saved_state.run_rules(before, after, edit tx)
@@ -13,6 +17,12 @@ fn is_allowed(user_id: Str, make_edit: fn(edit State)) -> Bool {
 
 fn found(edit state: State, team: Str, founder: Str) {
   state.teams.put(team, Private(team, Team { name: "a team", founder }))
+  state.seats.put((team, founder), :owner)
+}
+
+fn invite(edit state: State, number: Int) {
+  invitation = Invitation { team: "red", inviter: "ann", expires_at: Moment.epoch() }
+  state.invitations.put(sha256.sha256("{number}"), invitation)
 }
 
 test "a row is private to the team that it's filed under" {
@@ -23,4 +33,33 @@ test "a row is private to the team that it's filed under" {
 test "one person founds at most 100 teams" {
   expect is_allowed("ann", state => for i in 1..100 { found(edit state, "{i}", "ann") })
   expect not is_allowed("ann", state => for i in 1..101 { found(edit state, "{i}", "ann") })
+}
+
+fn accept(edit state: State, member: Str, role: Role) {
+  state.invitations.remove(sha256.sha256("0"))
+  state.seats.put(("red", member), role)
+}
+
+test "people join only by using up an invitation, and only as members" {
+  expect is_allowed("cy", state => accept(edit state, "cy", :member))
+  expect not is_allowed("cy", state => accept(edit state, "cy", :owner))
+  expect not is_allowed("ann", state => accept(edit state, "cy", :member))
+  expect not is_allowed("cy", state => state.seats.put(("red", "cy"), :member))
+}
+
+test "only an owner changes a seat, but anyone may leave" {
+  expect is_allowed("ann", state => state.seats.put(("red", "bo"), :owner))
+  expect is_allowed(each("ann", "bo"), state => state.seats.remove(("red", "bo")))
+  expect not is_allowed("bo", state => state.seats.put(("red", "bo"), :owner))
+  expect not is_allowed("cy", state => state.seats.remove(("red", "bo")))
+}
+
+test "a team keeps an owner" {
+  expect not is_allowed("ann", state => state.seats.remove(("red", "ann")))
+  expect not is_allowed("ann", state => state.seats.put(("red", "ann"), :member))
+}
+
+test "a team has at most 1,000 members and invitations" {
+  expect is_allowed("ann", state => for i in 3..1_000 { invite(edit state, i) })
+  expect not is_allowed("ann", state => for i in 3..1_001 { invite(edit state, i) })
 }

@@ -1,0 +1,51 @@
+// Who may do what. Handlers look inside rows only through these functions, and don't test the
+// caller themselves.
+import error
+import server/http
+import server/private_rows { Private, Reader }
+import ./state { Role, State }
+
+pub type Action = see_members | manage_members | leave
+
+table may(role: Role, action: Action) -> Bool {
+  :owner  | _               => true
+  :member | :manage_members => false
+  :member | _               => true
+}
+
+// A caller who has been let into one team, to do one thing.
+pub check Viewer { reader: Reader }
+
+// An outsider gets 404, as if the team didn't exist.
+pub fn admit(state: State, caller: http.SignedIn<Text>, team: Str, action: Action) -> Viewer {
+  claim if succeeds {
+    result.reader.owner == team and state.seats.has((team, caller.id))
+  }
+
+  role = error.found(state.seats.get((team, caller.id)))
+  if not may(role, action) { fail error.forbidden(code: "not_allowed") }
+  Viewer { reader: private_rows.read_as(team) }
+}
+
+// Anyone may leave, but it takes an owner to remove someone else.
+pub fn admit_to_remove(
+  state: State,
+  caller: http.SignedIn<Text>,
+  team: Str,
+  member: Str,
+) -> Viewer {
+  admit(state, caller, team, if member == caller.id { :leave } else { :manage_members })
+}
+
+pub fn Viewer.team(self) -> Str { @reader.owner }
+
+// The key of one of the team's rows.
+pub fn Viewer.key(self, id: Str) -> (Text, Text) { (@team(), id) }
+
+// A row that's missing gets 404, and so does another team's.
+pub fn Viewer.read<T: Copy + Owned>(self, stored: Private<T>?) -> T {
+  claim if succeeds { stored?.owner == @reader.owner }
+
+  row = error.found(stored)
+  error.found(row.read(@reader))
+}
