@@ -13,6 +13,7 @@ import server/saved_state
 import ./access
 import ./accounts
 import ./invitations
+import ./rule_set_routes
 import ./state { database }
 import ./teams
 
@@ -24,6 +25,7 @@ fn add_routes(edit router: http.Router<Text>) {
   accounts.add_routes(edit router)
   teams.add_routes(edit router)
   invitations.add_routes(edit router)
+  rule_set_routes.add_routes(edit router)
   router.health("/healthz", () => true)
 }
 

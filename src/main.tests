@@ -3,7 +3,7 @@ import json
 import tasks
 import server/access_test { Customer }
 import server/request_search
-import server/scenarios { Reply, TestClient, anonymous, as_user, day, wait }
+import server/scenarios { Reply, TestClient, anonymous, as_user, day, kill, start, wait }
 
 fn with_server(scenario: fn()) { scenarios.run(main, scenario) }
 
@@ -43,6 +43,23 @@ fn add_member(owner: TestClient, team: Str, person: TestClient) -> Text {
 
 const as_owner = `{"role":"owner"}`
 const as_member = `{"role":"member"}`
+
+const soc_resets = `
+  [
+    {"signal": "por_n", "active": "low", "min_hold": 2},
+    {"signal": "core_rst", "active": "high", "min_hold": 3, "after": ["por_n"],
+     "quiet": [{"signal": "tx"}, {"signal": "cs_n", "level": "high"}]}
+  ]
+  `
+
+fn save_rules(client: TestClient, team: Str, resets: Str = soc_resets) -> Reply {
+  client.post("{team}/rule-sets", "\{\"name\":\"{client.name} rules\",\"resets\":{resets}}")
+}
+
+// Returns the new rule set's path.
+fn add_rules(client: TestClient, team: Str) -> Text {
+  "{team}/rule-sets/{save_rules(client, team).text_at("id")}"
+}
 
 test "anyone who has signed in may found a team" with scenarios {
   with_server(() => {
@@ -113,6 +130,41 @@ test "when both owners step down at once, one has to stay" with scenarios {
   })
 }
 
+test "a rule set is saved, survives a crash and can be deleted" with scenarios {
+  with_server(() => {
+    ann = sign_up("ann")
+    team = found_team(ann)
+    rules = add_rules(ann, team)
+    kill()
+    start([])
+    expect ann.get("{team}/rule-sets").text_at("rule_sets.0.name") == "ann rules"
+    expect ann.get(rules).json_at("resets.1.quiet.0") == `{"signal":"tx","level":"low"}`
+    expect ann.delete(rules).status() == 204
+    expect ann.get(rules).status() == 404
+  })
+}
+
+test "a rule set whose order has a loop is refused, and isn't saved" with scenarios {
+  with_server(() => {
+    ann = sign_up("ann")
+    team = found_team(ann)
+    refused = save_rules(ann, team, soc_resets.replace("2}", `2, "after": ["core_rst"]}`))
+    expect refused.status() == 400 and refused.text_at("error") == "order_loop"
+    expect refused.text_at("message").ends_with("could never deassert: por_n, core_rst")
+    expect ann.get("{team}/rule-sets").int_at("rule_sets.size") == 0
+  })
+}
+
+test "a mistake in a rule set is refused, so that no rule is silently dropped" with scenarios {
+  with_server(() => {
+    ann = sign_up("ann")
+    team = found_team(ann)
+    for (right, wrong) in [("after", "afer"), (`["por_n"]`, `["por"]`), ("3", "0"), ("high", "1")] {
+      expect save_rules(ann, team, soc_resets.replace(right, wrong)).status() == 400
+    }
+  })
+}
+
 // The tests below find each route by themselves. A customer is a team.
 fn set_up_customer(name: Str) -> Customer {
   (owner, member, spare) = (sign_up(name), sign_up("{name}-member"), sign_up("{name}-spare"))
@@ -120,6 +172,7 @@ fn set_up_customer(name: Str) -> Customer {
   _ = add_member(owner, team, member)
   spare_seat = add_member(owner, team, spare)
   _ = owner.put(spare_seat, as_owner)
+  _ = add_rules(owner, team)
   Customer {
     people: [owner, member],
     leavers: [(spare, owner.new_request("DELETE", spare_seat, ""))],

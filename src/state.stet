@@ -3,9 +3,11 @@
 import server/private_rows { Private }
 import server/saved_state { Tx }
 import server/store
+import ./rule_set { RuleSet }
 
 pub const max_teams_per_founder = 100
 pub const max_members = 1_000
+pub const max_rule_sets = 1_000
 
 // What people call a team, a rule set or a trace.
 pub type Name = Text where 1 <= it.size <= 200
@@ -37,6 +39,8 @@ pub InvitationIndexes is store.Indexes<[u8; 32], Invitation> {
   fn add_keys(edit self, _hash: [u8; 32], invitation: Invitation) { @team.add(invitation.team) }
 }
 
+pub data SavedRuleSet { name: Name, saved_at: Moment, rule_set: RuleSet }
+
 // A `Private` row's owner is its team, and only access.stet can look inside it.
 pub type State {
   pub teams: store.Table<Text, Private<Team>, store.InMemory, TeamIndexes> = store.Table(),
@@ -47,6 +51,9 @@ pub type State {
   // By the hash of the code.
   pub invitations: store.Table<[u8; 32], Invitation, store.InMemory, InvitationIndexes> =
     store.Table(),
+
+  // By team and id.
+  pub rule_sets: store.Table<(Text, Text), Private<SavedRuleSet>> = store.Table(),
 }
 
 pub State is store.Tables
@@ -60,12 +67,15 @@ pub State is saved_state.Stored {
   // one that a request may break, and it then gets 409 with that message.
   fn rules(before: State, after: State, edit tx: Tx) {
     // A new table won't compile until it's listed here.
-    State { teams, seats: _, invitations: _ } = after
+    State { teams, seats: _, invitations: _, rule_sets } = after
 
-    tx.guard_rule(
-      "a row is private to the team that it's filed under",
-      teams.all_changes(before.teams, (id, _, team) => team is none or team?.owner == id),
-    )
+    is_filed_right = teams.all_changes(before.teams, (id, _, row) => (row?.owner else id) == id)
+      and rule_sets.all_changes(
+        before.rule_sets,
+        ((team, _), _, row) => (row?.owner else team) == team,
+      )
+
+    tx.guard_rule("a row is private to the team that it's filed under", is_filed_right)
 
     tx.guard_rule(
       "one person founds at most 100 teams",
@@ -74,6 +84,7 @@ pub State is saved_state.Stored {
     )
 
     guard_memberships(before, after, edit tx)
+    guard_rule_sets(before, after, edit tx)
   }
 }
 
@@ -109,5 +120,23 @@ fn guard_memberships(before: State, after: State, edit tx: Tx) {
     "a team has at most 1,000 members and invitations",
     has_room,
     message: "The team has too many members and invitations.",
+  )
+}
+
+fn guard_rule_sets(before: State, after: State, edit tx: Tx) {
+  State { rule_sets, .. } = after
+
+  // A report is read against its rule set, so an edit would change what old reports say.
+  is_unedited = rule_sets.all_changes(before.rule_sets, (_, was, now) => was is none or now is none)
+  tx.guard_rule("a saved rule set never changes", is_unedited)
+
+  has_room = rule_sets.all_changes(before.rule_sets, ((team, _), _, _) => {
+    rule_sets.count_under(team) <= max_rule_sets
+  })
+
+  tx.guard_rule(
+    "a team has at most 1,000 rule sets",
+    has_room,
+    message: "The team has too many rule sets. Delete some first.",
   )
 }

@@ -1,14 +1,16 @@
 // These tests break each rule in `State.rules` on purpose, since the routes never break most of
 // them.
 import sha256
+import ./rule_set { HoldCycles, Reset }
 
-// Returns whether the rules let `user_id` make this edit, once Ann has founded the team "red" and
-// made one invitation, and Bo has joined by another.
+// Returns whether the rules let `user_id` make this edit to the team "red". Ann owns it and Bo is a
+// member, and it has one row in each other table.
 fn is_allowed(user_id: Str, make_edit: fn(edit State)) -> Bool {
   var before = State {}
   found(edit before, "red", "ann")
   before.seats.put(("red", "bo"), :member)
   invite(edit before, 0)
+  before.rule_sets.put(("red", "0"), a_rule_set("red"))
   var after = copy before, tx = saved_state.fake_tx(user_id, Moment.epoch())
   make_edit(edit after)
   saved_state.run_rules(before, after, edit tx)
@@ -25,9 +27,15 @@ fn invite(edit state: State, number: Int) {
   state.invitations.put(sha256.sha256("{number}"), invitation)
 }
 
+fn a_rule_set(team: Str, min_hold: HoldCycles = 1) -> Private<SavedRuleSet> {
+  rule_set = RuleSet.of([Reset { signal: "rst", active: :high, min_hold }])
+  Private(team, SavedRuleSet { name: "rules", saved_at: Moment.epoch(), rule_set })
+}
+
 test "a row is private to the team that it's filed under" {
   team = Private("blue", Team { name: "a team", founder: "ann" })
   expect not is_allowed("ann", state => state.teams.put("red", team))
+  expect not is_allowed("ann", state => state.rule_sets.put(("red", "1"), a_rule_set("blue")))
 }
 
 test "one person founds at most 100 teams" {
@@ -62,4 +70,17 @@ test "a team keeps an owner" {
 test "a team has at most 1,000 members and invitations" {
   expect is_allowed("ann", state => for i in 3..1_000 { invite(edit state, i) })
   expect not is_allowed("ann", state => for i in 3..1_001 { invite(edit state, i) })
+}
+
+test "a saved rule set never changes" {
+  expect not is_allowed("ann", state => state.rule_sets.put(("red", "0"), a_rule_set("red", 2)))
+}
+
+fn add_rule_sets(edit state: State, total: Int) {
+  for i in 1..total { state.rule_sets.put(("red", "{i}"), a_rule_set("red")) }
+}
+
+test "a team has at most 1,000 rule sets" {
+  expect is_allowed("ann", state => add_rule_sets(edit state, 1_000))
+  expect not is_allowed("ann", state => add_rule_sets(edit state, 1_001))
 }
