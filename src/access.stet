@@ -5,7 +5,15 @@ import server/http
 import server/private_rows { Private, Reader }
 import ./state { Role, State }
 
-pub type Action = see_members | manage_members | leave | see_rule_sets | change_rule_sets
+pub type Action =
+  | see_members
+  | manage_members
+  | leave
+  | see_rule_sets
+  | change_rule_sets
+  | see_traces
+  | upload_traces
+  | delete_traces
 
 table may(role: Role, action: Action) -> Bool {
   :owner  | _               => true

@@ -4,6 +4,7 @@
 import cores
 import settings
 import system
+import server/attachments
 import server/auth
 import server/config
 import server/http
@@ -14,8 +15,9 @@ import ./access
 import ./accounts
 import ./invitations
 import ./rule_set_routes
-import ./state { database }
+import ./state { database, max_bytes_per_team }
 import ./teams
+import ./traces
 
 // A team's rows can be read only for someone who is in it. That takes this claim and those in
 // access.stet.
@@ -26,6 +28,7 @@ fn add_routes(edit router: http.Router<Text>) {
   teams.add_routes(edit router)
   invitations.add_routes(edit router)
   rule_set_routes.add_routes(edit router)
+  traces.add_routes(edit router)
   router.health("/healthz", () => true)
 }
 
@@ -42,7 +45,8 @@ fn main() {
 
   // Check the settings first, since opening the data may upgrade it, and that can't be undone.
   http_config.validate(host)
-  with saved_state.Store = database.open() {
+  files = attachments.Options { max_bytes_per_owner: max_bytes_per_team }
+  with saved_state.Store = database.open(saved_state.Options { files }) {
     cores.each(config.core_count(port), _ => {
       http.serve(
         host,

@@ -3,7 +3,9 @@ import json
 import tasks
 import server/access_test { Customer }
 import server/request_search
-import server/scenarios { Reply, TestClient, anonymous, as_user, day, kill, start, wait }
+import server/scenarios {
+  Reply, TestClient, anonymous, as_user, day, kill, power_loss, start, wait,
+}
 
 fn with_server(scenario: fn()) { scenarios.run(main, scenario) }
 
@@ -57,8 +59,25 @@ fn save_rules(client: TestClient, team: Str, resets: Str = soc_resets) -> Reply 
 }
 
 // Returns the new rule set's path.
-fn add_rules(client: TestClient, team: Str) -> Text {
-  "{team}/rule-sets/{save_rules(client, team).text_at("id")}"
+fn add_rules(client: TestClient, team: Str, resets: Str = soc_resets) -> Text {
+  "{team}/rule-sets/{save_rules(client, team, resets).text_at("id")}"
+}
+
+const clean_trace = """
+  cycle,por_n,core_rst,tx,cs_n
+  10,0,1,00,1
+  11,0,1,00,1
+  12,1,1,00,1
+  13,1,0,3f,0
+  """
+
+fn upload(client: TestClient, rules: Str, file: Str = clean_trace) -> Reply {
+  client.post("{rules}/traces?name={client.name}.csv", file, :text)
+}
+
+// Returns the new trace's path.
+fn add_trace(client: TestClient, rules: Str, file: Str = clean_trace) -> Text {
+  "{rules.cut_text("/rule-sets/").0}/traces/{upload(client, rules, file).text_at("id")}"
 }
 
 test "anyone who has signed in may found a team" with scenarios {
@@ -165,6 +184,54 @@ test "a mistake in a rule set is refused, so that no rule is silently dropped" w
   })
 }
 
+test "an upload is kept through a power loss, and holds on to its rule set" with scenarios {
+  with_server(() => {
+    ann = sign_up("ann")
+    team = found_team(ann)
+    expect upload(ann, "{team}/rule-sets/none").status() == 404
+    rules = add_rules(ann, team)
+    trace = add_trace(ann, rules)
+    power_loss()
+    start([])
+    expect ann.get("{team}/traces").int_at("traces.0.bytes") == clean_trace.size
+    expect ann.get("{trace}/file").body == clean_trace
+
+    expect ann.delete(rules).status() == 409
+    expect ann.delete(trace).status() == 204
+    expect ann.get("{trace}/file").status() == 404
+    expect ann.delete(rules).status() == 204
+  })
+}
+
+test "when a rule set is deleted during an upload to it, just one succeeds" with scenarios {
+  with_server(() => {
+    ann = sign_up("ann")
+    rules = add_rules(ann, found_team(ann))
+    statuses = simulate(only: [], () => {
+      tasks.all(() => upload(ann, rules).status(), () => ann.delete(rules).status())
+    })
+
+    expect statuses is (202, 409) | (404, 204)
+  })
+}
+
+test "someone who is removed while they upload saves nothing" with scenarios {
+  with_server(() => {
+    (ann, bo) = (sign_up("ann"), sign_up("bo"))
+    team = found_team(ann)
+    (bo_seat, rules) = (add_member(ann, team, bo), add_rules(ann, team))
+    statuses = tasks.all(
+      () => upload(bo.with_slow_body(10s), rules).status(),
+      () => {
+        wait(5s)
+        ann.delete(bo_seat).status()
+      },
+    )
+
+    expect statuses == (404, 204) and ann.get("{team}/traces").int_at("traces.size") == 0
+  })
+}
+
 // The tests below find each route by themselves. A customer is a team.
 fn set_up_customer(name: Str) -> Customer {
   (owner, member, spare) = (sign_up(name), sign_up("{name}-member"), sign_up("{name}-spare"))
@@ -172,7 +239,10 @@ fn set_up_customer(name: Str) -> Customer {
   _ = add_member(owner, team, member)
   spare_seat = add_member(owner, team, spare)
   _ = owner.put(spare_seat, as_owner)
-  _ = add_rules(owner, team)
+
+  // A leak is recognized by the customer's name, so that's the name of a signal that breaks a rule.
+  rules = add_rules(owner, team, soc_resets.replace("tx", name))
+  _ = add_trace(owner, rules, clean_trace.replace("tx", name).replace(",00,", ",01,"))
   Customer {
     people: [owner, member],
     leavers: [(spare, owner.new_request("DELETE", spare_seat, ""))],

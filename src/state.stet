@@ -1,5 +1,6 @@
 // The stored data, and the rules that it follows. Rows are kept in memory, and each change is
 // synced to a log on disk before its response is sent.
+import server/attachments
 import server/private_rows { Private }
 import server/saved_state { Tx }
 import server/store
@@ -8,6 +9,8 @@ import ./rule_set { RuleSet }
 pub const max_teams_per_founder = 100
 pub const max_members = 1_000
 pub const max_rule_sets = 1_000
+pub const max_traces = 50_000
+pub const max_bytes_per_team = 100 << 30
 
 // What people call a team, a rule set or a trace.
 pub type Name = Text where 1 <= it.size <= 200
@@ -41,6 +44,15 @@ pub InvitationIndexes is store.Indexes<[u8; 32], Invitation> {
 
 pub data SavedRuleSet { name: Name, saved_at: Moment, rule_set: RuleSet }
 
+pub data Trace { name: Name, rule_set: Text, uploaded_at: Moment, file: attachments.File }
+pub data TraceIndexes { rule_set: store.Index<(Text, Text)> }
+
+pub TraceIndexes is store.Indexes<(Text, Text), Private<Trace>> {
+  fn add_keys(edit self, key: (Text, Text), trace: Private<Trace>) {
+    @rule_set.add((key.0, trace.read_for_index(@rule_set).rule_set))
+  }
+}
+
 // A `Private` row's owner is its team, and only access.stet can look inside it.
 pub type State {
   pub teams: store.Table<Text, Private<Team>, store.InMemory, TeamIndexes> = store.Table(),
@@ -52,8 +64,10 @@ pub type State {
   pub invitations: store.Table<[u8; 32], Invitation, store.InMemory, InvitationIndexes> =
     store.Table(),
 
-  // By team and id.
+  // Both are by team and id.
   pub rule_sets: store.Table<(Text, Text), Private<SavedRuleSet>> = store.Table(),
+  pub traces: store.Table<(Text, Text), Private<Trace>, store.InMemory, TraceIndexes> =
+    store.Table(),
 }
 
 pub State is store.Tables
@@ -62,18 +76,17 @@ pub const database = saved_state.Database<State>.new()
 
 pub State is saved_state.Stored {
   keeps_members = true
+  keeps_files = true
 
   // This runs after every change. If a rule is broken, nothing is saved. A rule with a message is
   // one that a request may break, and it then gets 409 with that message.
   fn rules(before: State, after: State, edit tx: Tx) {
     // A new table won't compile until it's listed here.
-    State { teams, seats: _, invitations: _, rule_sets } = after
+    State { teams, seats: _, invitations: _, rule_sets, traces } = after
 
-    is_filed_right = teams.all_changes(before.teams, (id, _, row) => (row?.owner else id) == id)
-      and rule_sets.all_changes(
-        before.rule_sets,
-        ((team, _), _, row) => (row?.owner else team) == team,
-      )
+    is_filed_right = teams.all_changes(before.teams, (id, _, row) => is_owned_by(id, row))
+      and rule_sets.all_changes(before.rule_sets, (key, _, row) => is_owned_by(key.0, row))
+      and traces.all_changes(before.traces, (key, _, row) => is_owned_by(key.0, row))
 
     tx.guard_rule("a row is private to the team that it's filed under", is_filed_right)
 
@@ -85,8 +98,11 @@ pub State is saved_state.Stored {
 
     guard_memberships(before, after, edit tx)
     guard_rule_sets(before, after, edit tx)
+    guard_traces(before, after, edit tx)
   }
 }
+
+fn is_owned_by<T>(team: Str, row: Private<T>?) -> Bool { row is none or row?.owner == team }
 
 fn guard_memberships(before: State, after: State, edit tx: Tx) {
   State { seats, invitations, .. } = after
@@ -138,5 +154,29 @@ fn guard_rule_sets(before: State, after: State, edit tx: Tx) {
     "a team has at most 1,000 rule sets",
     has_room,
     message: "The team has too many rule sets. Delete some first.",
+  )
+}
+
+fn guard_traces(before: State, after: State, edit tx: Tx) {
+  State { rule_sets, traces, .. } = after
+
+  keeps_rule_set = rule_sets.all_changes(before.rule_sets, (key, _, now) => {
+    now is not none or traces.count_by(it => it.rule_set, key) == 0
+  })
+
+  tx.guard_rule(
+    "a rule set is kept as long as its traces are",
+    keeps_rule_set,
+    message: "Traces still use this rule set. Delete them first.",
+  )
+
+  has_room = traces.all_changes(before.traces, ((team, _), _, _) => {
+    traces.count_under(team) <= max_traces
+  })
+
+  tx.guard_rule(
+    "a team has at most 50,000 traces",
+    has_room,
+    message: "The team has too many traces. Delete some first.",
   )
 }

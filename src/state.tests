@@ -11,6 +11,7 @@ fn is_allowed(user_id: Str, make_edit: fn(edit State)) -> Bool {
   before.seats.put(("red", "bo"), :member)
   invite(edit before, 0)
   before.rule_sets.put(("red", "0"), a_rule_set("red"))
+  before.traces.put(("red", "0"), a_trace("red"))
   var after = copy before, tx = saved_state.fake_tx(user_id, Moment.epoch())
   make_edit(edit after)
   saved_state.run_rules(before, after, edit tx)
@@ -32,10 +33,16 @@ fn a_rule_set(team: Str, min_hold: HoldCycles = 1) -> Private<SavedRuleSet> {
   Private(team, SavedRuleSet { name: "rules", saved_at: Moment.epoch(), rule_set })
 }
 
+fn a_trace(team: Str) -> Private<Trace> {
+  file = attachments.fake_file()
+  Private(team, Trace { name: "run", rule_set: "0", uploaded_at: Moment.epoch(), file })
+}
+
 test "a row is private to the team that it's filed under" {
   team = Private("blue", Team { name: "a team", founder: "ann" })
   expect not is_allowed("ann", state => state.teams.put("red", team))
   expect not is_allowed("ann", state => state.rule_sets.put(("red", "1"), a_rule_set("blue")))
+  expect not is_allowed("ann", state => state.traces.put(("red", "1"), a_trace("blue")))
 }
 
 test "one person founds at most 100 teams" {
@@ -83,4 +90,19 @@ fn add_rule_sets(edit state: State, total: Int) {
 test "a team has at most 1,000 rule sets" {
   expect is_allowed("ann", state => add_rule_sets(edit state, 1_000))
   expect not is_allowed("ann", state => add_rule_sets(edit state, 1_001))
+}
+
+test "a rule set is kept as long as its traces are" {
+  expect not is_allowed("ann", state => state.rule_sets.remove(("red", "0")))
+}
+
+fn add_traces(edit state: State, total: Int) {
+  trace = a_trace("red")
+  for i in 1..total { state.traces.put(("red", "{i}"), trace) }
+}
+
+test "a team has at most 50,000 traces" {
+  set_time_limit(120s)
+  expect is_allowed("ann", state => add_traces(edit state, 50_000))
+  expect not is_allowed("ann", state => add_traces(edit state, 50_001))
 }

@@ -1,0 +1,101 @@
+// The routes for a team's traces.
+import error
+import json { Json }
+import server/attachments
+import server/http { Accepted, Reply, Request, Response, SignedIn }
+import server/private_rows { Private }
+import server/rules
+import server/verbs { Verbs }
+import ./access { Viewer }
+import ./paging { Wanted }
+import ./state { database, Name, State, Trace }
+
+const max_trace_bytes = 1 << 30
+
+pub fn add_routes(edit router: http.Router<Text>) {
+  router.with(http.Options { max_body: max_trace_bytes, stream_body: true }, group => {
+    group.write_stream("POST /teams/:team/rule-sets/:id/traces", upload)
+  })
+
+  router.read("GET /teams/:team/traces", list)
+  router.stream("GET /teams/:team/traces/:id/file", download)
+  router.write("DELETE /teams/:team/traces/:id", delete)
+}
+
+data Label is http.Query { name: Name = "trace.csv" }
+
+data TraceSummary is Json { id: Text, name: Text, rule_set: Text, uploaded_at: Moment, bytes: Int }
+
+data TraceList is Json { traces: List<TraceSummary>, next: Text? }
+
+fn summary(id: Str, trace: Trace) -> TraceSummary {
+  TraceSummary {
+    id,
+    name: trace.name,
+    rule_set: trace.rule_set,
+    uploaded_at: trace.uploaded_at,
+    bytes: trace.file.blob.size,
+  }
+}
+
+fn find(state: State, viewer: Viewer, id: Str) -> Trace {
+  viewer.read(state.traces.get(viewer.key(id)))
+}
+
+// The request's body is the file itself.
+fn upload(
+  caller: SignedIn<Text>,
+  edit out: http.Stream,
+  request: Request,
+  team: Str,
+  id: Str,
+  label: Label,
+) {
+  attachments.receive(
+    request,
+    rules.caller(caller),
+    database.upload_folder(),
+    max_trace_bytes,
+    edit out,
+    database,
+    // This runs before the body is read, and again in the change that saves it.
+    (state, _) => {
+      viewer = access.admit(state, caller, team, :upload_traces)
+      if not state.rule_sets.has(viewer.key(id)) { fail error.not_found() }
+      viewer.team()
+    },
+    (state, tx, file) => {
+      trace_id = tx.new_id()
+      trace = Trace { name: label.name, rule_set: id, uploaded_at: tx.now, file }
+      state.traces.insert((team, trace_id), Private(team, trace))
+      Accepted(summary(trace_id, trace)).respond()
+    },
+  )
+}
+
+fn list(caller: SignedIn<Text>, request: Request, team: Str, wanted: Wanted) -> TraceList {
+  database.read(request, state => {
+    viewer = access.admit(state, caller, team, :see_traces)
+    rows = state.traces.all().under(viewer.team()).reversed()
+    page = rows.page(wanted.from, wanted.limit, ((_, id), row) => summary(id, viewer.read(row)))
+    TraceList { traces: page.items, next: page.next }
+  })
+}
+
+fn download(caller: SignedIn<Text>, edit out: http.Stream, request: Request, team: Str, id: Str) {
+  trace = database.read(request, state => {
+    find(state, access.admit(state, caller, team, :see_traces), id)
+  })
+
+  attachments.send(request, database.upload_folder(), trace.file, "text/csv", trace.name, edit out)
+}
+
+// The file is freed along with the row.
+fn delete(caller: SignedIn<Text>, request: Request, team: Str, id: Str) -> Response {
+  database.write(request, caller, (state, _) => {
+    viewer = access.admit(state, caller, team, :delete_traces)
+    if not state.traces.has(viewer.key(id)) { fail error.not_found() }
+    state.traces.remove(viewer.key(id))
+    http.empty(204)
+  })
+}
