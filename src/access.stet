@@ -2,8 +2,11 @@
 // caller themselves.
 import error
 import server/http
+import server/jobs
 import server/private_rows { Private, Reader }
-import ./state { Role, State }
+import ./checks { TraceKey }
+import ./rule_set { RuleSet }
+import ./state { Role, State, Trace }
 
 pub type Action =
   | see_members
@@ -56,4 +59,12 @@ pub fn Viewer.read<T: Copy + Owned>(self, stored: Private<T>?) -> T {
 
   row = error.found(stored)
   error.found(row.read(@reader))
+}
+
+// A worker gets just the trace that its job names, and that trace's rule set. Only the queue can
+// make a Job. Returns none if the trace has been deleted.
+pub fn inputs_of(state: State, job: jobs.Job<TraceKey>) -> (Trace, RuleSet)? {
+  viewer = Viewer { reader: private_rows.read_as(job.value.team) }
+  trace = viewer.read(try state.traces.get(viewer.key(job.value.id)))
+  (trace, viewer.read(state.rule_sets.get(viewer.key(trace.rule_set))).rule_set)
 }

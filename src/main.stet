@@ -13,15 +13,16 @@ import server/private_rows
 import server/saved_state
 import ./access
 import ./accounts
+import ./checks
 import ./invitations
 import ./rule_set_routes
 import ./state { database, max_bytes_per_team }
 import ./teams
 import ./traces
 
-// A team's rows can be read only for someone who is in it. That takes this claim and those in
-// access.stet.
-claim never uses private_rows.read_as except [access.admit]
+// A team's rows can be read only for someone who is in it, or to check one of its traces. That
+// takes this claim and those in access.stet.
+claim never uses private_rows.read_as except [access.admit, access.inputs_of]
 
 fn add_routes(edit router: http.Router<Text>) {
   accounts.add_routes(edit router)
@@ -29,6 +30,7 @@ fn add_routes(edit router: http.Router<Text>) {
   invitations.add_routes(edit router)
   rule_set_routes.add_routes(edit router)
   traces.add_routes(edit router)
+  checks.add_workers(edit router)
   router.health("/healthz", () => true)
 }
 

@@ -4,7 +4,7 @@ import tasks
 import server/access_test { Customer }
 import server/request_search
 import server/scenarios {
-  Reply, TestClient, anonymous, as_user, day, kill, power_loss, start, wait,
+  Reply, TestClient, anonymous, as_user, becomes_true, day, kill, power_loss, start, wait,
 }
 
 fn with_server(scenario: fn()) { scenarios.run(main, scenario) }
@@ -79,6 +79,23 @@ fn upload(client: TestClient, rules: Str, file: Str = clean_trace) -> Reply {
 fn add_trace(client: TestClient, rules: Str, file: Str = clean_trace) -> Text {
   "{rules.cut_text("/rule-sets/").0}/traces/{upload(client, rules, file).text_at("id")}"
 }
+
+fn is_checked(client: TestClient, trace: Str) -> Bool {
+  client.get(trace).text_at("verdict") != "waiting"
+}
+
+fn report_for(client: TestClient, trace: Str) -> Reply {
+  expect becomes_true(15m, () => is_checked(client, trace))
+  client.get(trace)
+}
+
+// core_rst deasserts along with por_n, a cycle too soon, and tx isn't quiet before that.
+const bad_trace = """
+  cycle,por_n,core_rst,tx,cs_n
+  10,0,1,00,1
+  11,0,1,08,1
+  12,1,0,00,1
+  """
 
 test "anyone who has signed in may found a team" with scenarios {
   with_server(() => {
@@ -232,6 +249,82 @@ test "someone who is removed while they upload saves nothing" with scenarios {
   })
 }
 
+fn first_violations(report: Reply) -> List<Text> {
+  List.filled_by(report.int_at("rules.size"), at => {
+    "{report.text_at("rules.{at}.rule")}: {report.json_at("rules.{at}.first_violation")}"
+  })
+}
+
+test "a report gives the first violating cycle for every rule" with scenarios {
+  with_server(() => {
+    ann = sign_up("ann")
+    rules = add_rules(ann, found_team(ann))
+    expect report_for(ann, add_trace(ann, rules)).text_at("verdict") == "clean"
+
+    report = report_for(ann, add_trace(ann, rules, bad_trace))
+    expect report.text_at("verdict") == "violated"
+    expect report.int_at("first_cycle") == 10 and report.int_at("last_cycle") == 12
+    expect first_violations(report) == [
+      "por_n is held for at least 2 cycles: null",
+      "por_n is deasserted when the trace ends: null",
+      "core_rst is held for at least 3 cycles: 12",
+      "core_rst is deasserted when the trace ends: null",
+      "core_rst deasserts after por_n: 12",
+      "tx is low while core_rst is asserted: 11",
+      "cs_n is high while core_rst is asserted: null",
+    ]
+  })
+}
+
+test "a file that can't be read to its end isn't clean, and its report says why" with scenarios {
+  with_server(() => {
+    ann = sign_up("ann")
+    rules = add_rules(ann, found_team(ann))
+    (file, problem): (Text, Text) = each(
+      (clean_trace + "\n14,1", "line 6 should have 5 cells, as the header does"),
+      ("", "the trace has no cycles"),
+    )
+
+    report = report_for(ann, add_trace(ann, rules, file))
+    expect report.text_at("verdict") == "unreadable" and report.text_at("problem") == problem
+  })
+}
+
+test "a trace can be deleted while it's being checked" with scenarios {
+  with_server(() => {
+    ann = sign_up("ann")
+    team = found_team(ann)
+    rules = add_rules(ann, team)
+    expect simulate(only: [], () => ann.delete(add_trace(ann, rules)).status()) == 204
+    expect report_for(ann, add_trace(ann, rules)).text_at("verdict") == "clean"
+    expect ann.get("{team}/traces").int_at("traces.size") == 1
+  })
+}
+
+test "whatever fails, an accepted trace gets its report, and a retry doesn't save it twice"
+    with scenarios {
+  set_time_limit(5m)
+  with_server(() => {
+    ann = sign_up("ann")
+    team = found_team(ann)
+    rules = add_rules(ann, team)
+    senders = List.filled_by(2, i => ann.with_header("idempotency-key", "key-{i}"))
+    replies = simulate(() => {
+      sent = tasks.map(senders, sender => upload(sender, rules, bad_trace))
+      wait(1s)  // The traces are checked in this time.
+      sent
+    })
+
+    for at, reply in replies {
+      id = upload(senders[at], rules, bad_trace).text_at("id")
+      if reply.end is :status(202) { expect id == reply.text_at("id") }
+      expect report_for(ann, "{team}/traces/{id}").int_at("rules.5.first_violation") == 11
+    }
+
+    expect ann.get("{team}/traces").int_at("traces.size") == 2
+  })
+}
+
 // The tests below find each route by themselves. A customer is a team.
 fn set_up_customer(name: Str) -> Customer {
   (owner, member, spare) = (sign_up(name), sign_up("{name}-member"), sign_up("{name}-spare"))
@@ -242,7 +335,7 @@ fn set_up_customer(name: Str) -> Customer {
 
   // A leak is recognized by the customer's name, so that's the name of a signal that breaks a rule.
   rules = add_rules(owner, team, soc_resets.replace("tx", name))
-  _ = add_trace(owner, rules, clean_trace.replace("tx", name).replace(",00,", ",01,"))
+  _ = report_for(owner, add_trace(owner, rules, bad_trace.replace("tx", name)))
   Customer {
     people: [owner, member],
     leavers: [(spare, owner.new_request("DELETE", spare_seat, ""))],

@@ -4,6 +4,7 @@ import server/attachments
 import server/private_rows { Private }
 import server/saved_state { Tx }
 import server/store
+import ./checker { Findings }
 import ./rule_set { RuleSet }
 
 pub const max_teams_per_founder = 100
@@ -53,6 +54,8 @@ pub TraceIndexes is store.Indexes<(Text, Text), Private<Trace>> {
   }
 }
 
+pub type Outcome = checked(Findings) | unreadable(Text)
+
 // A `Private` row's owner is its team, and only access.stet can look inside it.
 pub type State {
   pub teams: store.Table<Text, Private<Team>, store.InMemory, TeamIndexes> = store.Table(),
@@ -64,10 +67,11 @@ pub type State {
   pub invitations: store.Table<[u8; 32], Invitation, store.InMemory, InvitationIndexes> =
     store.Table(),
 
-  // Both are by team and id.
+  // These are by team and id. A trace gets an outcome, under its own key, once it's been checked.
   pub rule_sets: store.Table<(Text, Text), Private<SavedRuleSet>> = store.Table(),
   pub traces: store.Table<(Text, Text), Private<Trace>, store.InMemory, TraceIndexes> =
     store.Table(),
+  pub outcomes: store.Table<(Text, Text), Private<Outcome>> = store.Table(),
 }
 
 pub State is store.Tables
@@ -77,16 +81,18 @@ pub const database = saved_state.Database<State>.new()
 pub State is saved_state.Stored {
   keeps_members = true
   keeps_files = true
+  keeps_jobs = true
 
   // This runs after every change. If a rule is broken, nothing is saved. A rule with a message is
   // one that a request may break, and it then gets 409 with that message.
   fn rules(before: State, after: State, edit tx: Tx) {
     // A new table won't compile until it's listed here.
-    State { teams, seats: _, invitations: _, rule_sets, traces } = after
+    State { teams, seats: _, invitations: _, rule_sets, traces, outcomes } = after
 
     is_filed_right = teams.all_changes(before.teams, (id, _, row) => is_owned_by(id, row))
       and rule_sets.all_changes(before.rule_sets, (key, _, row) => is_owned_by(key.0, row))
       and traces.all_changes(before.traces, (key, _, row) => is_owned_by(key.0, row))
+      and outcomes.all_changes(before.outcomes, (key, _, row) => is_owned_by(key.0, row))
 
     tx.guard_rule("a row is private to the team that it's filed under", is_filed_right)
 
@@ -158,7 +164,19 @@ fn guard_rule_sets(before: State, after: State, edit tx: Tx) {
 }
 
 fn guard_traces(before: State, after: State, edit tx: Tx) {
-  State { rule_sets, traces, .. } = after
+  State { rule_sets, traces, outcomes, .. } = after
+
+  is_unedited = traces.all_changes(before.traces, (_, was, now) => was is none or now is none)
+    and outcomes.all_changes(before.outcomes, (_, was, now) => was is none or now is none)
+
+  tx.guard_rule("a trace and its outcome never change", is_unedited)
+
+  go_together = outcomes.all_changes(
+    before.outcomes,
+    (key, _, _) => outcomes.has(key) == traces.has(key),
+  ) and traces.all_changes(before.traces, (key, _, _) => traces.has(key) or not outcomes.has(key))
+
+  tx.guard_rule("an outcome is kept just as long as its trace", go_together)
 
   keeps_rule_set = rule_sets.all_changes(before.rule_sets, (key, _, now) => {
     now is not none or traces.count_by(it => it.rule_set, key) == 0

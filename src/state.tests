@@ -12,6 +12,7 @@ fn is_allowed(user_id: Str, make_edit: fn(edit State)) -> Bool {
   invite(edit before, 0)
   before.rule_sets.put(("red", "0"), a_rule_set("red"))
   before.traces.put(("red", "0"), a_trace("red"))
+  before.outcomes.put(("red", "0"), an_outcome("red"))
   var after = copy before, tx = saved_state.fake_tx(user_id, Moment.epoch())
   make_edit(edit after)
   saved_state.run_rules(before, after, edit tx)
@@ -33,9 +34,13 @@ fn a_rule_set(team: Str, min_hold: HoldCycles = 1) -> Private<SavedRuleSet> {
   Private(team, SavedRuleSet { name: "rules", saved_at: Moment.epoch(), rule_set })
 }
 
-fn a_trace(team: Str) -> Private<Trace> {
-  file = attachments.fake_file()
+fn a_trace(team: Str, contents: Str = "") -> Private<Trace> {
+  file = attachments.fake_file(contents)
   Private(team, Trace { name: "run", rule_set: "0", uploaded_at: Moment.epoch(), file })
+}
+
+fn an_outcome(team: Str, why: Str = "") -> Private<Outcome> {
+  Private(team, Outcome.unreadable(why))
 }
 
 test "a row is private to the team that it's filed under" {
@@ -43,6 +48,10 @@ test "a row is private to the team that it's filed under" {
   expect not is_allowed("ann", state => state.teams.put("red", team))
   expect not is_allowed("ann", state => state.rule_sets.put(("red", "1"), a_rule_set("blue")))
   expect not is_allowed("ann", state => state.traces.put(("red", "1"), a_trace("blue")))
+  expect not is_allowed("ann", state => {
+    state.traces.put(("red", "1"), a_trace("red"))
+    state.outcomes.put(("red", "1"), an_outcome("blue"))
+  })
 }
 
 test "one person founds at most 100 teams" {
@@ -105,4 +114,18 @@ test "a team has at most 50,000 traces" {
   set_time_limit(120s)
   expect is_allowed("ann", state => add_traces(edit state, 50_000))
   expect not is_allowed("ann", state => add_traces(edit state, 50_001))
+}
+
+test "a trace and its outcome never change" {
+  expect not is_allowed("ann", state => state.traces.put(("red", "0"), a_trace("red", "other")))
+  expect not is_allowed(
+    "ann",
+    state => state.outcomes.put(("red", "0"), an_outcome("red", "other")),
+  )
+}
+
+test "an outcome is kept just as long as its trace" {
+  expect not is_allowed("ann", state => state.outcomes.put(("red", "1"), an_outcome("red")))
+  expect not is_allowed("ann", state => state.outcomes.remove(("red", "0")))
+  expect not is_allowed("ann", state => state.traces.remove(("red", "0")))
 }

@@ -1,5 +1,6 @@
 // The routes for a team's traces.
 import error
+import format
 import json { Json }
 import server/attachments
 import server/http { Accepted, Reply, Request, Response, SignedIn }
@@ -7,8 +8,11 @@ import server/private_rows { Private }
 import server/rules
 import server/verbs { Verbs }
 import ./access { Viewer }
+import ./checker { Findings }
+import ./checks
 import ./paging { Wanted }
-import ./state { database, Name, State, Trace }
+import ./report { RuleResult, Verdict }
+import ./state { database, Name, Outcome, State, Trace }
 
 const max_trace_bytes = 1 << 30
 
@@ -18,28 +22,45 @@ pub fn add_routes(edit router: http.Router<Text>) {
   })
 
   router.read("GET /teams/:team/traces", list)
+  router.read("GET /teams/:team/traces/:id", show)
   router.stream("GET /teams/:team/traces/:id/file", download)
   router.write("DELETE /teams/:team/traces/:id", delete)
 }
 
 data Label is http.Query { name: Name = "trace.csv" }
 
-data TraceSummary is Json { id: Text, name: Text, rule_set: Text, uploaded_at: Moment, bytes: Int }
+data TraceSummary is Json {
+  id: Text,
+  name: Text,
+  rule_set: Text,
+  uploaded_at: Moment,
+  bytes: Int,
+  verdict: Verdict,
+}
 
 data TraceList is Json { traces: List<TraceSummary>, next: Text? }
 
-fn summary(id: Str, trace: Trace) -> TraceSummary {
+fn summary(id: Str, trace: Trace, outcome: Outcome?) -> TraceSummary {
   TraceSummary {
     id,
     name: trace.name,
     rule_set: trace.rule_set,
     uploaded_at: trace.uploaded_at,
     bytes: trace.file.blob.size,
+    verdict: report.verdict(outcome),
   }
 }
 
 fn find(state: State, viewer: Viewer, id: Str) -> Trace {
   viewer.read(state.traces.get(viewer.key(id)))
+}
+
+fn outcome_of(state: State, viewer: Viewer, id: Str) -> Outcome? {
+  viewer.read(try state.outcomes.get(viewer.key(id)))
+}
+
+fn results_of(state: State, viewer: Viewer, trace: Trace, findings: Findings) -> List<RuleResult> {
+  report.results(viewer.read(state.rule_sets.get(viewer.key(trace.rule_set))).rule_set, findings)
 }
 
 // The request's body is the file itself.
@@ -68,7 +89,8 @@ fn upload(
       trace_id = tx.new_id()
       trace = Trace { name: label.name, rule_set: id, uploaded_at: tx.now, file }
       state.traces.insert((team, trace_id), Private(team, trace))
-      Accepted(summary(trace_id, trace)).respond()
+      checks.request(edit tx, team, trace_id)
+      Accepted(summary(trace_id, trace, none)).respond()
     },
   )
 }
@@ -77,8 +99,38 @@ fn list(caller: SignedIn<Text>, request: Request, team: Str, wanted: Wanted) -> 
   database.read(request, state => {
     viewer = access.admit(state, caller, team, :see_traces)
     rows = state.traces.all().under(viewer.team()).reversed()
-    page = rows.page(wanted.from, wanted.limit, ((_, id), row) => summary(id, viewer.read(row)))
+    page = rows.page(wanted.from, wanted.limit, ((_, id), row) => {
+      summary(id, viewer.read(row), outcome_of(state, viewer, id))
+    })
+
     TraceList { traces: page.items, next: page.next }
+  })
+}
+
+// A trace that was checked has cycles and rules, and one that's unreadable has a problem.
+data Report is Json {
+  summary: format.Flat<TraceSummary>,
+  problem: Text? = none,
+  first_cycle: Int? = none,
+  last_cycle: Int? = none,
+  rules: List<RuleResult>? = none,
+}
+
+fn show(caller: SignedIn<Text>, request: Request, team: Str, id: Str) -> Report {
+  database.read(request, state => {
+    viewer = access.admit(state, caller, team, :see_traces)
+    (trace, outcome) = (find(state, viewer, id), outcome_of(state, viewer, id))
+    heading = Report { summary: format.Flat(summary(id, trace, outcome)) }
+    match outcome {
+      none => heading
+      some(:unreadable(problem)) => Report { ..heading, problem }
+      some(:checked(findings)) => Report {
+        ..heading,
+        first_cycle: findings.first_cycle,
+        last_cycle: findings.last_cycle,
+        rules: results_of(state, viewer, trace, findings),
+      }
+    }
   })
 }
 
@@ -96,6 +148,7 @@ fn delete(caller: SignedIn<Text>, request: Request, team: Str, id: Str) -> Respo
     viewer = access.admit(state, caller, team, :delete_traces)
     if not state.traces.has(viewer.key(id)) { fail error.not_found() }
     state.traces.remove(viewer.key(id))
+    state.outcomes.remove(viewer.key(id))
     http.empty(204)
   })
 }

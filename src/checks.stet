@@ -1,0 +1,91 @@
+// Checks uploaded traces in the background, on workers that all teams share.
+//
+// This is a queue of saved jobs, and not server/work_queue, which forgets its jobs at a restart and
+// lets one tenant take every worker.
+import cores
+import error
+import json { Json }
+import tasks
+import server/attachments
+import server/blobs
+import server/http
+import server/jobs
+import server/private_rows { Private }
+import server/saved_state { Tx }
+import ./access
+import ./rule { Rule, rules_of }
+import ./state { database, Outcome, State, Trace }
+import ./trace_file { Reader, Unreadable }
+
+// Teams take turns, and no team can fill the workers, so one is usually free for a newcomer.
+const workers = 8
+const workers_per_team = 2
+
+// How much of a file is read before it's handed to a helper thread.
+const batch_bytes = 4 << 20
+
+pub data TraceKey { team: Text, id: Text }
+pub TraceKey is Json { is_saved = true }
+
+data Checks {}
+
+Checks is jobs.Queue {
+  name = "checks"
+  Value = TraceKey
+}
+
+// Call this in the change that saves the trace, so that no crash can separate the two.
+pub fn request(edit tx: Tx, team: Str, id: Str) {
+  Checks {}.add(edit tx, team, TraceKey { team, id })
+}
+
+pub fn add_workers(edit router: http.Router<Text>) {
+  // A bad file is an outcome. A try only fails if the machine does, so it's never given up.
+  options = jobs.Options {
+    give_up: :not_ever,
+    max_concurrent: workers,
+    max_concurrent_per_owner: workers_per_team,
+    try_timeout: 2h,
+    limits: tasks.Limits { cpu: :total(30m) },
+  }
+
+  router.background(() => Checks {}.run(database, :exact, check, save, options))
+}
+
+// Returns none if the trace has been deleted.
+fn check(job: jobs.Job<TraceKey>) -> Outcome? {
+  (trace, rule_set) = try access.inputs_of(database.state(), job)
+  check_file(rules_of(rule_set), trace.file) catch Unreadable(why) { :unreadable(why.message()) }
+}
+
+fn check_file(take rules: List<Rule>, file: attachments.File) -> Outcome {
+  var reader = Reader(rules), batch = List<u8>()
+  blobs.read(database.upload_folder(), file.blob, 0, file.blob.size, chunk => {
+    batch.extend(chunk)
+    if batch.size >= batch_bytes {
+      reader = after_reading(reader, batch)
+      batch.clear()
+    }
+  })
+
+  reader = after_reading(reader, batch)
+  :checked(reader.finish())
+}
+
+// This works on a helper thread, so that the core goes on serving requests.
+fn after_reading(reader: Reader, batch: [u8]) -> Reader {
+  advanced = cores.compute(() => {
+    var next = copy reader
+    next.add(batch)
+    next
+  })
+
+  advanced else fail error.unavailable("the check was interrupted")
+}
+
+fn save(edit state: State, edit _tx: Tx, key: TraceKey, outcome: Outcome?) {
+  found = outcome else return
+  if state.traces.has((key.team, key.id)) {
+    state.outcomes.insert((key.team, key.id), Private(key.team, found))
+  }
+}
