@@ -4,7 +4,8 @@ import tasks
 import server/access_test { Customer }
 import server/request_search
 import server/scenarios {
-  Reply, TestClient, anonymous, as_user, becomes_true, day, kill, power_loss, start, wait,
+  Reply, TestClient, anonymous, as_user, becomes_true, day, kill, power_loss, set_disk_fault, start,
+  wait,
 }
 
 fn with_server(scenario: fn()) { scenarios.run(main, scenario) }
@@ -322,6 +323,28 @@ test "whatever fails, an accepted trace gets its report, and a retry doesn't sav
     }
 
     expect ann.get("{team}/traces").int_at("traces.size") == 2
+  })
+}
+
+fn count_waiting(client: TestClient, team: Str) -> Int {
+  client.get("{team}/traces?limit=200").body.count(`"waiting"`)
+}
+
+test "one team's flood doesn't stall another team's trace" with scenarios {
+  set_time_limit(120s)
+  with_server(() => {
+    (ann, bo) = (sign_up("ann"), sign_up("bo"))
+    flooded = found_team(ann)
+    (ann_rules, bo_rules) = (add_rules(ann, flooded), add_rules(bo, found_team(bo)))
+
+    // A slow disk makes each check take a while, so that a backlog builds up.
+    set_disk_fault(:slow(20ms))
+    expect tasks.map_index(100, _ => upload(ann, ann_rules).status()).all(status => status == 202)
+    backlog = count_waiting(ann, flooded)
+    urgent = add_trace(bo, bo_rules)
+    while not is_checked(bo, urgent) { wait(20ms) }
+    expect backlog > 50 and count_waiting(ann, flooded) > backlog - 20
+    expect becomes_true(5m, () => count_waiting(ann, flooded) == 0)
   })
 }
 
