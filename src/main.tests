@@ -291,6 +291,40 @@ test "a file that can't be read to its end isn't clean, and its report says why"
   })
 }
 
+fn sheet_for(client: TestClient, trace: Str) -> Reply {
+  _ = report_for(client, trace)
+  client.get("{trace}/violations.csv")
+}
+
+test "the spreadsheet lists the violations, earliest first" with scenarios {
+  with_server(() => {
+    ann = sign_up("ann")
+    rules = add_rules(ann, found_team(ann))
+    heading = "first_violation,kind,reset,other_signal,rule"
+    sheet = sheet_for(ann, add_trace(ann, rules, bad_trace))
+    expect sheet.header("content-disposition").starts_with("attachment")
+    expect sheet.bytes().starts_with("\u{feff}")  // Excel needs this to read UTF-8.
+    expect sheet.body.lines() == [
+      heading,
+      "11,quiet,core_rst,tx,tx is low while core_rst is asserted",
+      "12,hold,core_rst,,core_rst is held for at least 3 cycles",
+      "12,order,core_rst,por_n,core_rst deasserts after por_n",
+    ]
+
+    expect sheet_for(ann, add_trace(ann, rules)).body.lines() == [heading]
+    expect sheet_for(ann, add_trace(ann, rules, "not a trace")).status() == 409
+  })
+}
+
+test "a signal's name can't run as a formula in the spreadsheet" with scenarios {
+  with_server(() => {
+    ann = sign_up("ann")
+    rules = add_rules(ann, found_team(ann), soc_resets.replace("tx", "=A1"))
+    sheet = sheet_for(ann, add_trace(ann, rules, bad_trace.replace("tx", "=A1")))
+    expect sheet.body.count("=A1") == 2 and sheet.body.count("'=A1") == 2
+  })
+}
+
 test "a trace can be deleted while it's being checked" with scenarios {
   with_server(() => {
     ann = sign_up("ann")

@@ -1,4 +1,5 @@
 // What a team is shown about a trace's check.
+import csv
 import json { Json }
 import ./checker { Findings }
 import ./rule { Rule, rules_of }
@@ -49,4 +50,16 @@ fn result_of(rule: Rule, first_violation: Int?) -> RuleResult {
   }
 
   RuleResult { kind, reset, other_signal: rule.other_signal(), rule: words, first_violation }
+}
+
+// A row for each rule that was violated, earliest first.
+pub fn violations_sheet(results: [RuleResult]) -> csv.Writer {
+  var sheet = csv.Writer.for_people(',', [:general, :words, :words, :words, :words])
+  sheet.write_row(["first_violation", "kind", "reset", "other_signal", "rule"])
+  violations = results.filter_map(each => (try each.first_violation, each))
+  for (cycle, each) in violations.sorted_by(violation => violation.0) {
+    sheet.write_row(["{cycle}", each.kind.name, each.reset, each.other_signal else "", each.rule])
+  }
+
+  sheet
 }

@@ -6,6 +6,7 @@ import server/attachments
 import server/http { Accepted, Reply, Request, Response, SignedIn }
 import server/private_rows { Private }
 import server/rules
+import server/sheets
 import server/verbs { Verbs }
 import ./access { Viewer }
 import ./checker { Findings }
@@ -23,6 +24,7 @@ pub fn add_routes(edit router: http.Router<Text>) {
 
   router.read("GET /teams/:team/traces", list)
   router.read("GET /teams/:team/traces/:id", show)
+  router.read("GET /teams/:team/traces/:id/violations.csv", download_violations)
   router.stream("GET /teams/:team/traces/:id/file", download)
   router.write("DELETE /teams/:team/traces/:id", delete)
 }
@@ -131,6 +133,19 @@ fn show(caller: SignedIn<Text>, request: Request, team: Str, id: Str) -> Report 
         rules: results_of(state, viewer, trace, findings),
       }
     }
+  })
+}
+
+fn download_violations(caller: SignedIn<Text>, request: Request, team: Str, id: Str) -> Response {
+  database.read(request, state => {
+    viewer = access.admit(state, caller, team, :see_traces)
+    trace = find(state, viewer, id)
+
+    // An empty sheet would look like a clean trace.
+    some(:checked(findings)) = outcome_of(state, viewer, id)
+      else fail error.conflict("the trace is waiting or unreadable", code: "not_checked")
+    sheet = report.violations_sheet(results_of(state, viewer, trace, findings))
+    sheets.download("violations-{id}.csv", sheet)
   })
 }
 
