@@ -1,17 +1,21 @@
 // Who may do what. Handlers look inside rows only through these functions, and don't test the
 // caller themselves.
 import error
+import server/api_keys
 import server/http
 import server/jobs
+import server/marks
+import server/members { Members }
 import server/private_rows { Private, Reader }
 import ./checks { TraceKey }
 import ./rule_set { RuleSet }
-import ./state { Role, State, Trace }
+import ./state { database, Role, State, Trace }
 
 pub type Action =
   | see_members
   | manage_members
   | leave
+  | manage_keys
   | see_rule_sets
   | change_rule_sets
   | see_traces
@@ -36,6 +40,44 @@ pub fn admit(state: State, caller: http.SignedIn<Text>, team: Str, action: Actio
   role = error.found(state.seats.get((team, caller.id)))
   if not may(role, action) { fail error.forbidden(code: "not_allowed") }
   Viewer { reader: private_rows.read_as(team) }
+}
+
+// A team's API key only works on routes that have these options.
+pub const open_to_scripts = http.Options { caller_kinds: ["_", "team_key"] }
+
+// Works as `admit` does, for those routes.
+pub fn admit_person_or_script(
+  state: State,
+  accounts: Members,
+  caller: http.SignedIn<Text>,
+  team: Str,
+  action: Action,
+) -> Viewer {
+  claim if succeeds { result.reader.owner == team }
+  claim if succeeds {
+    state.seats.has((team, caller.id)) or api_keys.team_of(accounts, caller) == team
+  }
+
+  if api_keys.team_of(accounts, caller) != team { return admit(state, caller, team, action) }
+  if action is not :see_rule_sets | :upload_traces | :see_traces {
+    fail error.forbidden(code: "not_allowed")
+  }
+
+  Viewer { reader: private_rows.read_as(team) }
+}
+
+// Runs a read for a person or a script, once they've been let in.
+pub fn read<T: Copy + Owned>(
+  request: http.Request,
+  caller: http.SignedIn<Text>,
+  team: Str,
+  action: Action,
+  look: pure fn(State, Viewer) -> T fails error.Error allowing marks.Rows,
+) -> T {
+  accounts = database.members()
+  database.read(request, state => {
+    look(state, admit_person_or_script(state, accounts, caller, team, action))
+  })
 }
 
 // Anyone may leave, but it takes an owner to remove someone else.

@@ -15,19 +15,25 @@ import ./access
 import ./accounts
 import ./checks
 import ./invitations
+import ./keys
 import ./rule_set_routes
 import ./state { database, max_bytes_per_team }
 import ./teams
 import ./traces
 
-// A team's rows can be read only for someone who is in it, or to check one of its traces. That
-// takes this claim and those in access.stet.
-claim never uses private_rows.read_as except [access.admit, access.inputs_of]
+// A team's rows can be read only for someone who is in it, for one of its keys, or to check one of
+// its traces. That takes this claim and those in access.stet.
+claim never uses private_rows.read_as except [
+  access.admit,
+  access.admit_person_or_script,
+  access.inputs_of,
+]
 
 fn add_routes(edit router: http.Router<Text>) {
   accounts.add_routes(edit router)
   teams.add_routes(edit router)
   invitations.add_routes(edit router)
+  keys.add_routes(edit router)
   rule_set_routes.add_routes(edit router)
   traces.add_routes(edit router)
   checks.add_workers(edit router)

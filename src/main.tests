@@ -382,6 +382,48 @@ test "one team's flood doesn't stall another team's trace" with scenarios {
   })
 }
 
+fn make_key(person: TestClient, team: Str) -> Reply {
+  person.post("{team}/keys", "label={person.name}&password={person.name}+password", :form)
+}
+
+fn script_with(name: Str, key: Reply) -> TestClient {
+  as_user("{name}-script").with_header("authorization", "Bearer {key.text_at("key")}")
+}
+
+test "a script uploads traces and reads reports with its team's key, and can do no more"
+    with scenarios {
+  with_server(() => {
+    ann = sign_up("ann")
+    (team, other_team) = (found_team(ann), found_team(ann))
+    rules = add_rules(ann, team)
+    expect ann.post("{team}/keys", "label=nightly", :form).status() == 403
+    script = script_with("ann", make_key(ann, team))
+    expect script.get("{team}/rule-sets").int_at("rule_sets.size") == 1
+    trace = add_trace(script, rules, bad_trace)
+    expect sheet_for(script, trace).body.lines().size == 4
+
+    expect upload(script, add_rules(ann, other_team)).status() == 404
+    expect script.delete(trace).status() == 401
+    expect save_rules(script, team).status() == 401
+    expect script.post("{team}/invitations", "").status() == 401
+  })
+}
+
+test "a key ends when it's revoked, or when its maker leaves the team" with scenarios {
+  with_server(() => {
+    (ann, bo) = (sign_up("ann"), sign_up("bo"))
+    team = found_team(ann)
+    (bo_seat, rules) = (add_member(ann, team, bo), add_rules(ann, team))
+    (ann_key, bo_key) = (make_key(ann, team), make_key(bo, team))
+    expect upload(script_with("bo", bo_key), rules).status() == 202
+
+    expect ann.delete(each(bo_seat, "{team}/keys/{bo_key.text_at("id")}")).status() == 204
+    expect upload(script_with("bo", bo_key), rules).status() == 401
+    expect upload(script_with("ann", ann_key), rules).status() == 202
+    expect ann.get("{team}/keys").int_at("keys.size") == 1
+  })
+}
+
 // The tests below find each route by themselves. A customer is a team.
 fn set_up_customer(name: Str) -> Customer {
   (owner, member, spare) = (sign_up(name), sign_up("{name}-member"), sign_up("{name}-spare"))
@@ -393,9 +435,14 @@ fn set_up_customer(name: Str) -> Customer {
   // A leak is recognized by the customer's name, so that's the name of a signal that breaks a rule.
   rules = add_rules(owner, team, soc_resets.replace("tx", name))
   _ = report_for(owner, add_trace(owner, rules, bad_trace.replace("tx", name)))
+  (key, spare_key) = (make_key(owner, team), make_key(owner, team))
+  revoke_spare_key = owner.new_request("DELETE", "{team}/keys/{spare_key.text_at("id")}", "")
   Customer {
-    people: [owner, member],
-    leavers: [(spare, owner.new_request("DELETE", spare_seat, ""))],
+    people: [owner, member, script_with(name, key)],
+    leavers: [
+      (spare, owner.new_request("DELETE", spare_seat, "")),
+      (script_with("{name}-spare", spare_key), revoke_spare_key),
+    ],
   }
 }
 

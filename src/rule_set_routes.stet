@@ -14,8 +14,11 @@ pub fn add_routes(edit router: http.Router<Text>) {
     group.write("POST /teams/:team/rule-sets", save)
   })
 
-  router.read("GET /teams/:team/rule-sets", list)
-  router.read("GET /teams/:team/rule-sets/:id", show)
+  router.with(access.open_to_scripts, open => {
+    open.read("GET /teams/:team/rule-sets", list)
+    open.read("GET /teams/:team/rule-sets/:id", show)
+  })
+
   router.write("DELETE /teams/:team/rule-sets/:id", delete)
 }
 
@@ -45,8 +48,7 @@ fn save(caller: SignedIn<Text>, request: Request, team: Str, new: NewRuleSet) ->
 }
 
 fn list(caller: SignedIn<Text>, request: Request, team: Str, wanted: Wanted) -> RuleSetList {
-  database.read(request, state => {
-    viewer = access.admit(state, caller, team, :see_rule_sets)
+  access.read(request, caller, team, :see_rule_sets, (state, viewer) => {
     rows = state.rule_sets.all().under(viewer.team()).reversed()
     page = rows.page(wanted.from, wanted.limit, ((_, id), stored) => {
       saved = viewer.read(stored)
@@ -58,8 +60,7 @@ fn list(caller: SignedIn<Text>, request: Request, team: Str, wanted: Wanted) -> 
 }
 
 fn show(caller: SignedIn<Text>, request: Request, team: Str, id: Str) -> RuleSetView {
-  database.read(request, state => {
-    viewer = access.admit(state, caller, team, :see_rule_sets)
+  access.read(request, caller, team, :see_rule_sets, (state, viewer) => {
     saved = viewer.read(state.rule_sets.get(viewer.key(id)))
     RuleSetView { id, name: saved.name, saved_at: saved.saved_at, resets: saved.rule_set.resets }
   })

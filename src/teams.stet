@@ -6,6 +6,7 @@ import server/private_rows { Private }
 import server/verbs { Verbs }
 import ./access
 import ./invitations
+import ./keys
 import ./paging { Wanted }
 import ./state { database, Name, Role, Team }
 
@@ -87,6 +88,7 @@ fn unseat(caller: SignedIn<Text>, request: Request, team: Str, id: Str) -> Respo
     viewer = access.admit_to_remove(state, caller, team, id)
     if not state.seats.has(viewer.key(id)) { fail error.not_found() }
     state.seats.remove(viewer.key(id))
+    keys.revoke_made_by(edit tx, team, id)
     invitations.withdraw(edit state, team, it => it.inviter == id)
     tx.withhold_stored_responses(id)
     http.empty(204)

@@ -18,14 +18,17 @@ import ./state { database, Name, Outcome, State, Trace }
 const max_trace_bytes = 1 << 30
 
 pub fn add_routes(edit router: http.Router<Text>) {
-  router.with(http.Options { max_body: max_trace_bytes, stream_body: true }, group => {
-    group.write_stream("POST /teams/:team/rule-sets/:id/traces", upload)
+  router.with(access.open_to_scripts, open => {
+    open.with(http.Options { max_body: max_trace_bytes, stream_body: true }, group => {
+      group.write_stream("POST /teams/:team/rule-sets/:id/traces", upload)
+    })
+
+    open.read("GET /teams/:team/traces", list)
+    open.read("GET /teams/:team/traces/:id", show)
+    open.read("GET /teams/:team/traces/:id/violations.csv", download_violations)
+    open.stream("GET /teams/:team/traces/:id/file", download)
   })
 
-  router.read("GET /teams/:team/traces", list)
-  router.read("GET /teams/:team/traces/:id", show)
-  router.read("GET /teams/:team/traces/:id/violations.csv", download_violations)
-  router.stream("GET /teams/:team/traces/:id/file", download)
   router.write("DELETE /teams/:team/traces/:id", delete)
 }
 
@@ -82,8 +85,8 @@ fn upload(
     edit out,
     database,
     // This runs before the body is read, and again in the change that saves it.
-    (state, _) => {
-      viewer = access.admit(state, caller, team, :upload_traces)
+    (state, tx) => {
+      viewer = access.admit_person_or_script(state, tx.members, caller, team, :upload_traces)
       if not state.rule_sets.has(viewer.key(id)) { fail error.not_found() }
       viewer.team()
     },
@@ -98,8 +101,7 @@ fn upload(
 }
 
 fn list(caller: SignedIn<Text>, request: Request, team: Str, wanted: Wanted) -> TraceList {
-  database.read(request, state => {
-    viewer = access.admit(state, caller, team, :see_traces)
+  access.read(request, caller, team, :see_traces, (state, viewer) => {
     rows = state.traces.all().under(viewer.team()).reversed()
     page = rows.page(wanted.from, wanted.limit, ((_, id), row) => {
       summary(id, viewer.read(row), outcome_of(state, viewer, id))
@@ -119,8 +121,7 @@ data Report is Json {
 }
 
 fn show(caller: SignedIn<Text>, request: Request, team: Str, id: Str) -> Report {
-  database.read(request, state => {
-    viewer = access.admit(state, caller, team, :see_traces)
+  access.read(request, caller, team, :see_traces, (state, viewer) => {
     (trace, outcome) = (find(state, viewer, id), outcome_of(state, viewer, id))
     heading = Report { summary: format.Flat(summary(id, trace, outcome)) }
     match outcome {
@@ -137,8 +138,7 @@ fn show(caller: SignedIn<Text>, request: Request, team: Str, id: Str) -> Report 
 }
 
 fn download_violations(caller: SignedIn<Text>, request: Request, team: Str, id: Str) -> Response {
-  database.read(request, state => {
-    viewer = access.admit(state, caller, team, :see_traces)
+  access.read(request, caller, team, :see_traces, (state, viewer) => {
     trace = find(state, viewer, id)
 
     // An empty sheet would look like a clean trace.
@@ -150,10 +150,8 @@ fn download_violations(caller: SignedIn<Text>, request: Request, team: Str, id: 
 }
 
 fn download(caller: SignedIn<Text>, edit out: http.Stream, request: Request, team: Str, id: Str) {
-  trace = database.read(request, state => {
-    find(state, access.admit(state, caller, team, :see_traces), id)
-  })
-
+  trace =
+    access.read(request, caller, team, :see_traces, (state, viewer) => find(state, viewer, id))
   attachments.send(request, database.upload_folder(), trace.file, "text/csv", trace.name, edit out)
 }
 
