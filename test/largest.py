@@ -1,0 +1,140 @@
+#!/usr/bin/env python3
+"""Runs the built server at its largest sizes, through a kill, and beside another team's flood."""
+import http.client
+import json
+import os
+import subprocess
+import time
+from concurrent.futures import ThreadPoolExecutor
+
+PORT = int(os.environ["PORT"])
+MAX_TRACE_BYTES = 1 << 30
+
+
+def start():
+    server = subprocess.Popen([os.environ["PROGRAM"]], stdout=subprocess.PIPE)
+    assert server.stdout.readline(), "the server didn't start"
+    return server
+
+
+def send(token, method, path, body=None, headers={}):
+    connection = http.client.HTTPConnection("127.0.0.1", PORT, timeout=120)
+    connection.request(method, path, body, {"authorization": f"Bearer {token}", **headers})
+    return connection.getresponse()
+
+
+def call(token, method, path, body=None):
+    sent = None if body is None else json.dumps(body)
+    response = send(token, method, path, sent, {"content-type": "application/json"})
+    text = response.read()
+    assert response.status < 300, (method, path, response.status, text)
+    return json.loads(text)
+
+
+class Team:
+    def __init__(self, name):
+        self.token = call("", "POST", "/join", {"name": name, "password": "a long password"})["token"]
+        self.path = "/teams/" + call(self.token, "POST", "/teams", {"name": name})["id"]
+
+    def save_rules(self, resets):
+        saved = call(self.token, "POST", f"{self.path}/rule-sets", {"name": "soc", "resets": resets})
+        return f"{self.path}/rule-sets/{saved['id']}"
+
+    def upload(self, rules, body, size):
+        response = send(self.token, "POST", f"{rules}/traces", body, {"content-length": str(size)})
+        assert response.status == 202, (response.status, response.read())
+        return f"{self.path}/traces/{json.load(response)['id']}"
+
+    def report(self, trace):
+        deadline = time.monotonic() + 300
+        while (report := call(self.token, "GET", trace))["verdict"] == "waiting":
+            assert time.monotonic() < deadline, "the trace was never checked"
+            time.sleep(0.02)
+        return report
+
+    def waiting(self):
+        traces = call(self.token, "GET", f"{self.path}/traces")["traces"]
+        return sum(trace["verdict"] == "waiting" for trace in traces)
+
+
+def violations(report):
+    return [(rule["kind"], rule["first_violation"])
+            for rule in report["rules"] if rule["first_violation"] is not None]
+
+
+# In a long trace, the reset is held for 1,024 cycles, and o0 stirs in a second one at the very end.
+OUTPUTS = [f"o{i}" for i in range(58)]
+LONG_RULES = [{"signal": "rst", "active": "high", "min_hold": 1024,
+               "quiet": [{"signal": name} for name in OUTPUTS]}]
+
+
+def long_trace(size):
+    """Yields a file of exactly `size` bytes, a multiple of 128 KiB, in rows of 128 bytes."""
+    yield ",".join(["cycle", "rst", *OUTPUTS]).encode().ljust(1024 * 128 - 1) + b"\n"
+    cycles = size // 128 - 1024
+    for first in range(0, cycles, 1024):
+        row = b"%9d," + (b"1" if first == 0 else b"0") + b",0" * 58 + b"\n"
+        rows = [row % cycle for cycle in range(first, first + 1024)]
+        if first + 1024 == cycles:
+            rows[-1] = rows[-1].replace(b",0,0", b",1,1", 1)
+        yield b"".join(rows)
+
+
+def the_largest_rule_set_is_checked(team):
+    lines = [f"r{i}_".ljust(200, "n") for i in range(256)]
+    resets = [{"signal": line, "active": "high", "min_hold": 2, "after": lines[max(i - 18, 0):i]}
+              for i, line in enumerate(lines)]
+    resets[0]["quiet"] = [{"signal": line} for line in lines[:51]]
+    rules = team.save_rules(resets)
+    assert len(call(team.token, "GET", rules)["resets"]) == 256
+
+    # Every line deasserts at once and too soon, so all but the 256 deassertion rules fail.
+    file = f"cycle,{','.join(lines)}\n0{',1' * 256}\n1{',0' * 256}\n".encode()
+    trace = team.upload(rules, file, len(file))
+    report = team.report(trace)
+    assert len(report["rules"]) == 5000 and len(violations(report)) == 4744
+    sheet = send(team.token, "GET", f"{trace}/violations.csv").read()
+    assert len(sheet.splitlines()) == 1 + 4744
+
+
+def a_flood_does_not_stall_an_urgent_trace(flooder, other):
+    size = 64 << 20
+    file = b"".join(long_trace(size))
+    rules = flooder.save_rules(LONG_RULES)
+    urgent_rules = other.save_rules([{"signal": "rst", "active": "high", "min_hold": 1}])
+    with ThreadPoolExecutor(12) as senders:
+        flood = list(senders.map(lambda _: flooder.upload(rules, file, size), range(12)))
+
+    urgent = b"cycle,rst\n0,1\n1,0\n"
+    assert other.report(other.upload(urgent_rules, urgent, len(urgent)))["verdict"] == "clean"
+    assert flooder.waiting() > 0, "the urgent trace was checked after the whole flood"
+    assert all(flooder.report(trace)["verdict"] == "violated" for trace in flood)
+
+
+def main():
+    server = start()
+    try:
+        red, blue = Team("red"), Team("blue")
+        the_largest_rule_set_is_checked(red)
+        a_flood_does_not_stall_an_urgent_trace(red, blue)
+
+        # The largest trace is accepted, and its check is cut short by a kill.
+        rules = red.save_rules(LONG_RULES)
+        too_large = {"content-length": str(MAX_TRACE_BYTES + 1)}
+        assert send(red.token, "POST", f"{rules}/traces", None, too_large).status == 413
+        trace = red.upload(rules, long_trace(MAX_TRACE_BYTES), MAX_TRACE_BYTES)
+        server.kill()
+        server.wait()
+        server = start()
+        last = MAX_TRACE_BYTES // 128 - 1025
+        assert violations(red.report(trace)) == [("deassert", last), ("quiet", last)]
+
+        download = send(red.token, "GET", f"{trace}/file")
+        assert sum(map(len, iter(lambda: download.read(1 << 20), b""))) == MAX_TRACE_BYTES
+        server.terminate()
+        assert server.wait(40) == 0, "the server didn't stop cleanly"
+    finally:
+        server.kill()
+
+
+main()
