@@ -20,6 +20,7 @@ import ./rule_set_routes
 import ./state { database, max_bytes_per_team }
 import ./teams
 import ./traces
+import ./upload_page
 
 // A team's rows can be read only for someone who is in it, for one of its keys, or to check one of
 // its traces. That takes this claim and those in access.stet.
@@ -36,6 +37,7 @@ fn add_routes(edit router: http.Router<Text>) {
   keys.add_routes(edit router)
   rule_set_routes.add_routes(edit router)
   traces.add_routes(edit router)
+  upload_page.add_routes(edit router)
   checks.add_workers(edit router)
   router.health("/healthz", () => true)
 }

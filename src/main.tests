@@ -424,6 +424,13 @@ test "a key ends when it's revoked, or when its maker leaves the team" with scen
   })
 }
 
+test "the upload page and its script are served to anyone" with scenarios {
+  with_server(() => {
+    expect anonymous().get("/").body.contains(`src="/page.js"`)
+    expect anonymous().get("/page.js").header("content-type").starts_with("text/javascript")
+  })
+}
+
 // The tests below find each route by themselves. A customer is a team.
 fn set_up_customer(name: Str) -> Customer {
   (owner, member, spare) = (sign_up(name), sign_up("{name}-member"), sign_up("{name}-spare"))
@@ -449,8 +456,11 @@ fn set_up_customer(name: Str) -> Customer {
 test "each route keeps teams apart" with scenarios {
   set_time_limit(5m)
 
-  // An invitation is meant to work for whoever is given it.
-  access_test.run(with_server, set_up_customer, [:shared_input("POST /memberships", "code")])
+  access_test.run(with_server, set_up_customer, [
+    :shared_input("POST /memberships", "code"),  // An invitation works for whoever is given it.
+    :shared_reply("GET /"),                      // The page is the same for everyone.
+    :shared_reply("GET /page.js"),
+  ])
 }
 
 test "no sequence of requests breaks a rule" (seed: request_search.Seed) with scenarios {

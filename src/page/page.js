@@ -1,0 +1,126 @@
+// Lets a member upload a trace and read its report. What the server sends only ever goes into the
+// page as text.
+const element = id => document.getElementById(id)
+const say = text => { element("message").textContent = text }
+const teamPath = () => `/teams/${element("team").value}`
+
+let token = null
+let nextRefresh = null
+
+async function send(method, path, body, type = "application/json") {
+  const headers = {}
+  if (token) headers.authorization = `Bearer ${token}`
+  if (body) headers["content-type"] = type
+  const response = await fetch(path, { method, headers, body })
+  if (!response.ok) throw new Error((await response.json()).message)
+  return response
+}
+
+const get = async path => (await send("GET", path)).json()
+
+async function getAll(path, field) {
+  const items = []
+  for (let from = ""; from !== undefined; ) {
+    const page = await get(`${path}?limit=200&from=${encodeURIComponent(from)}`)
+    items.push(...page[field])
+    from = page.next
+  }
+  return items
+}
+
+// Makes an event handler that shows its failure.
+const handler = action => async event => {
+  event?.preventDefault()
+  try { await action() } catch (failure) { say(failure.message) }
+}
+
+function make(tag, properties, ...children) {
+  const made = Object.assign(document.createElement(tag), properties)
+  made.append(...children)
+  return made
+}
+
+const row = (...cells) => make("tr", {}, ...cells.map(cell => make("td", {}, cell)))
+
+function offer(id, choices) {
+  element(id).replaceChildren(...choices.map(each => make("option", { value: each.id }, each.name)))
+}
+
+async function logIn() {
+  const login = { name: element("name").value, password: element("password").value }
+  token = (await (await send("POST", "/login", JSON.stringify(login))).json()).token
+  element("login").hidden = true
+  element("work").hidden = false
+  const teams = await getAll("/teams", "teams")
+  offer("team", teams)
+  say(teams.length ? "" : "You aren't in a team yet.")
+  if (teams.length) await showTeam()
+}
+
+async function logOut() {
+  try { await send("POST", "/logout") } finally { location.reload() }
+}
+
+async function showTeam() {
+  const team = teamPath()
+  element("report").hidden = true
+  offer("rule-set", [])
+  const ruleSets = await getAll(`${team}/rule-sets`, "rule_sets")
+  if (team !== teamPath()) return
+  offer("rule-set", ruleSets)
+  await showTraces()
+}
+
+async function showTraces() {
+  const team = teamPath()
+  const { traces } = await get(`${team}/traces`)
+  if (team !== teamPath()) return
+  element("traces").replaceChildren(...traces.map(trace => {
+    const onclick = handler(() => showReport(`${team}/traces/${trace.id}`))
+    const open = make("button", { onclick, disabled: trace.verdict === "waiting" }, "Report")
+    return row(trace.name, new Date(trace.uploaded_at).toLocaleString(), trace.verdict, open)
+  }))
+
+  clearTimeout(nextRefresh)
+  if (traces.some(trace => trace.verdict === "waiting")) {
+    nextRefresh = setTimeout(handler(showTraces), 2000)
+  }
+}
+
+async function upload() {
+  const [file] = element("file").files
+  const path = `${teamPath()}/rule-sets/${element("rule-set").value}/traces`
+  say(`Uploading ${file.name}…`)
+  element("send").disabled = true
+  try {
+    await send("POST", `${path}?name=${encodeURIComponent(file.name)}`, file, "text/csv")
+  } finally {
+    element("send").disabled = false
+  }
+  say(`Uploaded ${file.name}.`)
+  await showTraces()
+}
+
+async function showReport(path) {
+  const report = await get(path)
+  element("report-title").textContent = `${report.name}: ${report.verdict}`
+  element("report-note").textContent =
+    report.problem ?? `Cycles ${report.first_cycle} to ${report.last_cycle}`
+  element("rules").replaceChildren(
+    ...(report.rules ?? []).map(rule => row(rule.rule, `${rule.first_violation ?? "none"}`)))
+  element("sheet").hidden = !report.rules
+  element("sheet").onclick = handler(() => download(`${path}/violations.csv`, report.name))
+  element("report").hidden = false
+  element("report").scrollIntoView()
+}
+
+// A plain link wouldn't send the token.
+async function download(path, traceName) {
+  const href = URL.createObjectURL(await (await send("GET", path)).blob())
+  make("a", { href, download: `violations-${traceName.replace(/\.csv$/, "")}.csv` }).click()
+}
+
+element("login").onsubmit = handler(logIn)
+element("logout").onclick = handler(logOut)
+element("team").onchange = handler(showTeam)
+element("upload").onsubmit = handler(upload)
