@@ -18,3 +18,22 @@
 5. A trace that was accepted gets its report, even if the server crashes first.
 6. Another team's flood of traces doesn't stall my team's one.
 7. Nobody outside my team can see or change our rule sets, traces or reports.
+
+## Other rules
+- A rule set can't be edited, so that old reports keep their meaning. Save a new one instead. It
+  can't be deleted while a trace uses it.
+- `min_hold` is at least 1. Cycle numbers go from 0 to 2^53 - 1.
+- A trace with no cycles, a skipped cycle, a bad row or a missing signal is unreadable as a whole,
+  and gets no results. Its spreadsheet is refused with 409, as a waiting trace's is.
+- A trace may begin with a line released, as long as the line is reset later.
+- Eight traces are checked at a time, at most two of them for one team, and teams take turns. A
+  team's urgent trace does wait behind that same team's backlog.
+- A check that fails because of the machine is tried again, and its trace stays `waiting`.
+- An invitation works once, for a week. It ends if its maker stops being an owner.
+- A key is revoked when the member who made it leaves the team.
+- A team always has an owner. Teams and accounts can't be deleted.
+- Outsiders get 404 for everything of a team's.
+- Sizes: a trace has up to 1 GiB, in lines of up to 1 MiB. A rule set has up to 256 lines, 5,000
+  rules and 2 MiB. A name has up to 200 bytes.
+- Quotas: a team has up to 50,000 traces, 100 GiB of them, 1,000 rule sets, 100 keys, and 1,000
+  members and invitations. One person founds up to 100 teams. Nothing is deleted to make room.

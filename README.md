@@ -1,3 +1,109 @@
 # Reset Sequence Trace Checker
 
-An HTTP service that checks signal traces against a team's reset rules. SPEC.md describes it.
+An HTTP service that checks signal traces against a team's reset rules: the order in which lines
+deassert, how long each is held, and which outputs stay quiet. Traces are checked in the background,
+and each report gives the first violating cycle for every rule.
+
+## Running it
+
+    stet build && tmp/main
+
+It listens on http://127.0.0.1:8080 and keeps its data in data/. `HOST`, `PORT` and `DATA` change
+those, and `HOSTS` lists the names that it answers to. Then, with curl and jq:
+
+```sh
+URL=http://127.0.0.1:8080
+TOKEN=$(curl -s $URL/join --json '{"name": "ann", "password": "a long password"}' | jq -r .token)
+api() { curl -s -H "Authorization: Bearer $TOKEN" "$@"; }
+TEAM=$URL/teams/$(api $URL/teams --json '{"name": "bring-up"}' | jq -r .id)
+
+RULES=$TEAM/rule-sets/$(api $TEAM/rule-sets --json '{"name": "soc", "resets": [
+  {"signal": "por_n", "active": "low", "min_hold": 2},
+  {"signal": "core_rst", "active": "high", "min_hold": 3, "after": ["por_n"],
+   "quiet": [{"signal": "tx"}, {"signal": "cs_n", "level": "high"}]}]}' | jq -r .id)
+
+# From here on, act as a nightly script does, with the team's key.
+TOKEN=$(api $TEAM/keys --json '{"label": "nightly", "password": "a long password"}' | jq -r .key)
+printf 'cycle,por_n,core_rst,tx,cs_n\n0,0,1,00,1\n1,0,1,08,1\n2,1,0,00,1\n' > run.csv
+TRACE=$TEAM/traces/$(api -X POST -T run.csv "$RULES/traces?name=run.csv" | jq -r .id)
+
+while [ "$(api $TRACE | jq -r .verdict)" = waiting ]; do sleep 1; done
+api $TRACE/violations.csv
+```
+
+    first_violation,kind,reset,other_signal,rule
+    1,quiet,core_rst,tx,tx is low while core_rst is asserted
+    2,hold,core_rst,,core_rst is held for at least 3 cycles
+    2,order,core_rst,por_n,core_rst deasserts after por_n
+
+A member can also log in at http://127.0.0.1:8080 in a browser, to upload traces and read reports.
+
+## Traces
+
+A trace is CSV, with a row for every cycle. The first column is `cycle`, which starts at any number
+and goes up by one. The others are signals, and those that no rule names are ignored. A value is
+low if all of its digits are `0`, and high if it's just `1`. Any other mix of hex digits, `x` and
+`z` is neither. Only the header's cells may be quoted.
+
+A trace's `verdict` is `waiting`, `clean`, `violated`, or `unreadable` with a `problem` that says why.
+
+## Rules
+
+A line is *asserted* at its `active` level and *released* at the opposite one. It *leaves reset* at
+a cycle where it stops being asserted or becomes released. Each line has the first two rules below,
+and one more for each entry in its `after` and its `quiet`.
+
+| Kind | It fails at |
+|-|-|
+| `hold` | A cycle where the line leaves reset, unless it was asserted for all of the `min_hold` cycles just before. The last cycle, if it's never asserted |
+| `deassert` | The last cycle, if the line isn't released then |
+| `order` | A cycle where the line leaves reset, unless the earlier line has been asserted before, and is released in both that cycle and the one before |
+| `quiet` | A cycle where the line isn't released, and the output isn't at its `level`, which is `low` by default |
+
+## Routes
+
+Send a session's token or a team's key as a bearer token. A key works only where it says so. Lists
+take `limit`, and `from`, which is the `next` of the page before. A write that repeats an
+`Idempotency-Key` header isn't done twice.
+
+| Route | Who | |
+|-|-|-|
+| `POST /join`, `/login`, `/logout` | Anyone | The first two take `name` and `password` |
+| `POST`, `GET /teams` | Anyone signed in | Founds a team, or lists yours |
+| `POST`, `DELETE /teams/:team/invitations` | Owners | Makes a `code`, or withdraws them all |
+| `POST /memberships` | Anyone signed in | Joins a team by its `code` |
+| `GET /teams/:team/members` | Members | |
+| `PUT`, `DELETE /teams/:team/members/:id` | Owners | Sets `role` to `owner` or `member`, or removes them. Anyone may remove themselves |
+| `POST`, `GET /teams/:team/keys`, `DELETE …/keys/:id` | Members | A new key takes `label` and `password` |
+| `POST /teams/:team/rule-sets`, `DELETE …/rule-sets/:id` | Members | A loop gets 400 `order_loop` |
+| `GET /teams/:team/rule-sets`, `…/rule-sets/:id` | Members, keys | |
+| `POST /teams/:team/rule-sets/:id/traces?name=` | Members, keys | The body is the file |
+| `GET /teams/:team/traces`, `…/traces/:id` | Members, keys | Verdicts, newest first, or one report |
+| `GET …/traces/:id/violations.csv`, `…/traces/:id/file` | Members, keys | The spreadsheet, or the trace |
+| `DELETE /teams/:team/traces/:id` | Members | |
+
+## What's proved, and what's tested
+
+Proved, for any rules and any rows of levels, against the table of rules as src/rule.stet states it:
+- A reported violation is real, and its rule fails at no earlier cycle.
+- A rule is shown as held, and a trace as clean, exactly when there's no cycle at which it fails.
+- A line that's reset once passes its hold rule if it's held for its minimum or more. If it's held
+  for less, even by one cycle, it fails where it deasserts.
+
+Also proved:
+- A rule set that's accepted has no loop in its order, and one that's refused for a loop has one.
+- A team's rule sets, traces and reports can be opened only for one of its members or keys, or for
+  the job that checks its trace. That trusts sign-in.
+
+Only tested:
+- Turning a CSV file into rows of levels and a rule set into its list of rules, and writing the
+  findings out as JSON and as a spreadsheet.
+- An accepted trace gets its report, through crashes, power losses and a failing disk.
+- One team's flood doesn't stall another team's trace.
+- What each role may do, and that no route lets one team see or change another's data.
+- The largest rule set and a 1 GiB trace work, which test/largest.py runs through the built server.
+
+Checked on every change to the data: rule sets, traces and reports are never edited, people join
+only by invitation, a team keeps an owner, and the quotas hold.
+
+Not tested: the page's script has never been run in a browser. The routes that it calls are tested.
