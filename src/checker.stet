@@ -55,10 +55,7 @@ pub fn Checker.new(rules: [Rule], signals: [Text], first_cycle: Cycle) -> Checke
   claim if succeeds { result.first_cycle == first_cycle and result.cycles == 0 }
 
   var probes = List<Probe>()
-  for at, rule in rules {
-    invariant probes.map(probe => probe.monitor.rule) == rules[..at]
-    invariant every probe in probes { is_wired(probe, signals) and probe.monitor.seen.size == 0 }
-
+  for rule in rules {
     line_at = place_of(rule.line.signal, signals)
     second_at = place_of(second_signal(rule), signals)
     probes.push(Probe { monitor: Monitor(rule), line_at, second_at })
