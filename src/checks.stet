@@ -58,6 +58,8 @@ fn check(job: jobs.Job<TraceKey>) -> Outcome? {
   check_file(rules_of(rule_set), trace.file) catch Unreadable(why) { :unreadable(why.message()) }
 }
 
+// server/attachments can only send a file to a client, so this reads it through server/blobs, which
+// stores it.
 fn check_file(take rules: List<Rule>, file: attachments.File) -> Outcome {
   var reader = Reader(rules), batch = List<u8>()
   blobs.read(database.upload_folder(), file.blob, 0, file.blob.size, chunk => {
