@@ -54,18 +54,41 @@ pub fn Checker.new(rules: [Rule], signals: [Text], first_cycle: Cycle) -> Checke
   claim if succeeds { result.rules() == rules and result.signals == signals }
   claim if succeeds { result.first_cycle == first_cycle and result.cycles == 0 }
 
+  places = places_of(signals)
   var probes = List<Probe>()
   for rule in rules {
-    line_at = place_of(rule.line.signal, signals)
-    second_at = place_of(second_signal(rule), signals)
+    line_at = place_of(rule.line.signal, places)
+    second_at = place_of(second_signal(rule), places)
     probes.push(Probe { monitor: Monitor(rule), line_at, second_at })
   }
 
   Checker { signals, first_cycle, probes }
 }
 
-fn place_of(name: Str, signals: [Text]) -> Size {
-  signals.find_where(signal => signal == name) else fail MissingSignal { name }
+// A header can have a million columns, which is too many to search for each rule.
+fn places_of(signals: [Text]) -> Map<Text, Size> {
+  claim every name: Text {
+    if result.get(name) is some(at) { signals.get(at) == name } else { not signals.has(name) }
+  }
+
+  var places = Map<Text, Size>()
+  for at, signal in signals {
+    invariant every name: Text {
+      if places.get(name) is some(found) {
+        signals.get(found) == name
+      } else {
+        not signals[..at].has(name)
+      }
+    }
+
+    places[signal] = at
+  }
+
+  places
+}
+
+fn place_of(name: Str, places: Map<Text, Size>) -> Size {
+  places.get(name) else fail MissingSignal { name }
 }
 
 // Adds the next cycle.

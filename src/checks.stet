@@ -65,24 +65,30 @@ fn check_file(take rules: List<Rule>, file: attachments.File) -> Outcome {
   blobs.read(database.upload_folder(), file.blob, 0, file.blob.size, chunk => {
     batch.extend(chunk)
     if batch.size >= batch_bytes {
-      reader = after_reading(reader, batch)
+      reader = on_helper_thread(() => after_reading(reader, batch))
       batch.clear()
     }
   })
 
-  reader = after_reading(reader, batch)
-  :checked(reader.finish())
-}
-
-// This works on a helper thread, so that the core goes on serving requests.
-fn after_reading(reader: Reader, batch: [u8]) -> Reader {
-  advanced = cores.compute(() => {
-    var next = copy reader
-    next.add(batch)
-    next
+  findings = on_helper_thread(() => {
+    var last = after_reading(reader, batch)
+    last.finish()
   })
 
-  advanced else fail error.unavailable("the check was interrupted")
+  :checked(findings)
+}
+
+fn after_reading(reader: Reader, batch: [u8]) -> Reader {
+  var next = copy reader
+  next.add(batch)
+  next
+}
+
+// All of a check's work goes through here, so that the core goes on serving requests.
+fn on_helper_thread<T: Copy + Owned>(
+  work: pure fn() -> T fails Unreadable allowing tasks.Pauses,
+) -> T {
+  cores.compute(work) else fail error.unavailable("the check was interrupted")
 }
 
 fn save(edit state: State, edit _tx: Tx, key: TraceKey, outcome: Outcome?) {

@@ -97,6 +97,17 @@ def the_largest_rule_set_is_checked(team):
     assert len(sheet.splitlines()) == 1 + 4744
 
 
+def the_widest_trace_is_checked(team):
+    """Its signals come after a million other columns, and its one row has no line ending."""
+    outputs = [f"o{i}" for i in range(4998)]
+    rules = team.save_rules([{"signal": "rst", "active": "high", "min_hold": 1,
+                              "quiet": [{"signal": name} for name in outputs]}])
+    unused = "," * 1_000_000
+    file = f"cycle{unused}rst,{','.join(outputs)}\n7{unused}1{',0' * 4997},1".encode()
+    report = team.report(team.upload(rules, file, len(file)))
+    assert violations(report) == [("deassert", 7), ("quiet", 7)]
+
+
 def a_flood_does_not_stall_an_urgent_trace(flooder, other):
     size = 64 << 20
     file = b"".join(long_trace(size))
@@ -116,6 +127,7 @@ def main():
     try:
         red, blue = Team("red"), Team("blue")
         the_largest_rule_set_is_checked(red)
+        the_widest_trace_is_checked(red)
         a_flood_does_not_stall_an_urgent_trace(red, blue)
 
         # The largest trace is accepted, and its check is cut short by a kill.
