@@ -1,6 +1,6 @@
 // One rule, and what it means for it to fail at a cycle. The spec functions here are never run.
 // They're what monitor.stet and checker.stet are proved against, so they share no code with those.
-import ./rule_set { Bit, HoldCycles, Output, RuleSet, SignalName }
+import ./rule_set { Bit, HoldCycles, Output, Reset, RuleSet, SignalName }
 
 // A signal's value in one cycle. `other` has an x or a z in it, or is a bus that isn't zero.
 pub type Level = low | high | other
@@ -24,23 +24,63 @@ pub fn Rule.other_signal(self) -> Str? {
   }
 }
 
+pub spec fn is_line_of(line: Line, reset: Reset) -> Bool {
+  line.signal == reset.signal and line.active == reset.active
+}
+
+// Whether the team wrote this rule, with these very levels and this minimum.
+pub spec fn asks_for(resets: [Reset], rule: Rule) -> Bool {
+  any reset in resets { is_rule_of(rule, reset, resets) }
+}
+
+pub spec fn is_rule_of(rule: Rule, reset: Reset, resets: [Reset]) -> Bool {
+  is_line_of(rule.line, reset) and match rule.demand {
+    :hold(cycles) => cycles == reset.min_hold
+    :deassert => true
+    :after(earlier) => reset.after.has(earlier.signal)
+      and any other in resets { is_line_of(earlier, other) }
+    :quiet(output) => reset.quiet.has(output)
+  }
+}
+
 // A saved report refers to its rules by their place in this list, so the order can't change.
 pub fn rules_of(rule_set: RuleSet) -> List<Rule> {
+  claim every rule: Rule { result.has(rule) == asks_for(rule_set.resets, rule) }
+  claim result.size == rule_set.resets.sum(reset => 2 + reset.after.size + reset.quiet.size)
+
   var rules = List<Rule>()
-  for reset in rule_set.resets {
-    line = Line { signal: reset.signal, active: reset.active }
-    rules.push(Rule { line, demand: :hold(reset.min_hold) })
-    rules.push(Rule { line, demand: :deassert })
-    for name in reset.after {
-      earlier = rule_set.resets.first_where(each => each.signal == name)
-        else panic("a rule set's order names only its own lines")
-      rules.push(Rule { line, demand: :after(Line { signal: name, active: earlier.active }) })
+  for at, reset in rule_set.resets {
+    invariant every rule: Rule {
+      rules.has(rule)
+        == any done in rule_set.resets[..at] { is_rule_of(rule, done, rule_set.resets) }
     }
 
-    for output in reset.quiet { rules.push(Rule { line, demand: :quiet(output) }) }
+    rules.append(rules_about(reset, rule_set))
   }
 
   rules
+}
+
+fn rules_about(reset: Reset, rule_set: RuleSet) -> List<Rule> {
+  claim every rule: Rule { result.has(rule) == is_rule_of(rule, reset, rule_set.resets) }
+  claim result.size == 2 + reset.after.size + reset.quiet.size
+
+  line = Line { signal: reset.signal, active: reset.active }
+  own: List<Rule> = [Rule { line, demand: :hold(reset.min_hold) }, Rule { line, demand: :deassert }]
+  orders = reset.after.map(name => Rule { line, demand: :after(line_named(name, rule_set)) })
+  quiets = reset.quiet.map(output => Rule { line, demand: :quiet(output) })
+  own + orders + quiets
+}
+
+fn line_named(name: SignalName, rule_set: RuleSet) -> Line {
+  claim result.signal == name and any reset in rule_set.resets { is_line_of(result, reset) }
+  claim every reset in rule_set.resets {
+    if reset.signal == name { is_line_of(result, reset) }
+  }
+
+  reset = rule_set.resets.first_where(each => each.signal == name)
+    else panic("a rule set's order names only its own lines")
+  Line { signal: name, active: reset.active }
 }
 
 // What a rule sees in one cycle: its own line, and the earlier line or the output that it names.

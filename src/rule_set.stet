@@ -46,7 +46,39 @@ pub fn Refusal.message(self) -> Text {
 
 // Only `RuleSet.of` makes one, so a rule set that was refused can't be saved.
 pub type RuleSet { pub readonly resets: List<Reset> }
+  // allow(slow-guard): only the store reads one, and it has at most 256 lines
+  claim has_distinct_lines(@resets)
+
 pub RuleSet is store.Row
+
+spec fn has_distinct_lines(resets: [Reset]) -> Bool {
+  every i in 0..resets.size {
+    every j in 0..i { resets[i].signal != resets[j].signal }
+  }
+}
+
+spec fn is_distinct(names: [SignalName]) -> Bool {
+  every i in 0..names.size {
+    every j in 0..i { names[i] != names[j] }
+  }
+}
+
+spec fn fits(resets: [Reset]) -> Bool {
+  1 <= resets.size <= 256 and resets.sum(reset => 2 + reset.after.size + reset.quiet.size) <= 5_000
+}
+
+// Nothing is listed twice, and an order names only the rule set's own lines.
+spec fn is_well_named(resets: [Reset]) -> Bool {
+  has_distinct_lines(resets) and every reset in resets { has_good_names(reset, resets) }
+}
+
+spec fn has_good_names(reset: Reset, resets: [Reset]) -> Bool {
+  is_distinct(reset.after)
+    and is_distinct(reset.quiet.map(output => output.signal))
+    and every name in reset.after {
+      any earlier in resets { earlier.signal == name }
+    }
+}
 
 // Whether each of these lines waits for one of these lines. That's true of the lines of a loop, and
 // any group that it's true of has a loop in it.
@@ -63,7 +95,8 @@ spec fn has_loop(resets: [Reset]) -> Bool {
 }
 
 pub fn RuleSet.of(resets: [Reset]) -> RuleSet {
-  claim if succeeds { result.resets == resets and not has_loop(resets) }
+  claim succeeds == (fits(resets) and is_well_named(resets) and not has_loop(resets))
+  claim if succeeds { result.resets == resets }
   claim if fails Refusal.order_loop(_) { has_loop(resets) }
 
   check_size(resets)
@@ -81,6 +114,8 @@ fn check_size(resets: [Reset]) {
 }
 
 fn check_names(resets: [Reset]) {
+  claim succeeds == is_well_named(resets)
+
   lines = distinct_names(resets.map(reset => reset.signal))
   for reset in resets {
     _ = distinct_names(reset.quiet.map(output => output.signal))
@@ -91,6 +126,11 @@ fn check_names(resets: [Reset]) {
 }
 
 fn distinct_names(names: [SignalName]) -> Set<SignalName> {
+  claim succeeds == is_distinct(names)
+  claim if succeeds {
+    every name: SignalName { result.has(name) == names.has(name) }
+  }
+
   var seen = Set<SignalName>()
   for name in names {
     if seen.has(name) { fail Refusal.listed_twice(name) }
