@@ -277,6 +277,33 @@ test "a report gives the first violating cycle for every rule" with scenarios {
   })
 }
 
+test "a trace is checked and reported against its own rule set, and not the team's others"
+    with scenarios {
+  with_server(() => {
+    ann = sign_up("ann")
+    team = found_team(ann)
+    minimums = [2, 3, 1]
+    rule_sets = minimums.map(minimum => {
+      add_rules(
+        ann,
+        team,
+        `[{"signal": "por_n", "active": "low", "min_hold": N}]`.replace("N", "{minimum}"),
+      )
+    })
+
+    traces = rule_sets.map(rules => add_trace(ann, rules))
+    expect traces.map(trace => first_violations(report_for(ann, trace))[0]) == [
+      "por_n is held for at least 2 cycles: null",
+      "por_n is held for at least 3 cycles: 12",
+      "por_n is held for at least 1 cycle: null",
+    ]
+
+    list = ann.get("{team}/traces")
+    expect List.filled_by(3, at => list.text_at("traces.{at}.verdict"))
+      == ["clean", "violated", "clean"]
+  })
+}
+
 test "a file that can't be read to its end isn't clean, and its report says why" with scenarios {
   with_server(() => {
     ann = sign_up("ann")

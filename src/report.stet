@@ -11,6 +11,7 @@ pub type Verdict = waiting | clean | violated | unreadable
 // `outcome` is none until the trace has been checked.
 pub fn verdict(outcome: Outcome?) -> Verdict {
   claim (result is :clean) == (outcome is some(:checked(findings)) and findings.is_clean())
+  claim (result is :violated) == (outcome is some(:checked(findings)) and not findings.is_clean())
 
   match outcome {
     none => :waiting
@@ -31,9 +32,21 @@ pub data RuleResult {
 
 pub RuleResult is Json { writes_null = true }
 
+// Whether a reader of this result is told that it's about this rule.
+pub spec fn is_about(shown: RuleResult, rule: Rule) -> Bool {
+  shown.reset == rule.line.signal and shown.rule == wording(rule) and match rule.demand {
+    :hold(_) => shown.kind is :hold and shown.other_signal is none
+    :deassert => shown.kind is :deassert and shown.other_signal is none
+    :after(earlier) => shown.kind is :order and shown.other_signal == earlier.signal
+    :quiet(output) => shown.kind is :quiet and shown.other_signal == output.signal
+  }
+}
+
 // Returns a result for every rule, whether it held or not.
 pub fn results(rule_set: RuleSet, findings: Findings) -> List<RuleResult> {
   claim result.map(each => each.first_violation) == findings.first_violations
+  claim result.size == rules_of(rule_set).size
+  claim every at, rule in rules_of(rule_set) { is_about(result[at], rule) }
 
   rules = rules_of(rule_set)
   if rules.size != findings.first_violations.size { panic("the findings are for other rules") }
@@ -41,23 +54,50 @@ pub fn results(rule_set: RuleSet, findings: Findings) -> List<RuleResult> {
 }
 
 fn result_of(rule: Rule, first_violation: Int?) -> RuleResult {
-  reset = rule.line.signal
-  (kind, words): (Kind, Text) = match rule.demand {
-    :hold(cycles) => (:hold, "{reset} is held for at least {cycles.with_noun("cycle", "cycles")}")
-    :deassert => (:deassert, "{reset} is deasserted when the trace ends")
-    :after(earlier) => (:order, "{reset} deasserts after {earlier.signal}")
-    :quiet(output) => (:quiet, "{output.signal} is {output.level.name} while {reset} is asserted")
+  kind: Kind = match rule.demand {
+    :hold(_) => :hold
+    :deassert => :deassert
+    :after(_) => :order
+    :quiet(_) => :quiet
   }
 
-  RuleResult { kind, reset, other_signal: rule.other_signal(), rule: words, first_violation }
+  RuleResult {
+    kind,
+    reset: rule.line.signal,
+    other_signal: rule.other_signal(),
+    rule: wording(rule),
+    first_violation,
+  }
 }
 
-// A row for each rule that was violated, earliest first.
+fn wording(rule: Rule) -> Text {
+  reset = rule.line.signal
+  match rule.demand {
+    :hold(cycles) => "{reset} is held for at least {cycles.with_noun("cycle", "cycles")}"
+    :deassert => "{reset} is deasserted when the trace ends"
+    :after(earlier) => "{reset} deasserts after {earlier.signal}"
+    :quiet(output) => "{output.signal} is {output.level.name} while {reset} is asserted"
+  }
+}
+
+// The rules that were violated, earliest first, each after its cycle.
+fn violations(results: [RuleResult]) -> List<(Int, RuleResult)> {
+  claim result.size == results.count(each => each.first_violation is not none)
+  claim every row in result { results.has(row.1) and row.1.first_violation == row.0 }
+  claim every each in results {
+    if each.first_violation is some(cycle) { result.has((cycle, each)) }
+  }
+
+  claim every at in 1..result.size { result[at - 1].0 <= result[at].0 }
+
+  violated: List<(Int, RuleResult)> = results.filter_map(each => (try each.first_violation, each))
+  violated.sorted_by(violation => violation.0)
+}
+
 pub fn violations_sheet(results: [RuleResult]) -> csv.Writer {
   var sheet = csv.Writer.for_people(',', [:general, :words, :words, :words, :words])
   sheet.write_row(["first_violation", "kind", "reset", "other_signal", "rule"])
-  violations = results.filter_map(each => (try each.first_violation, each))
-  for (cycle, each) in violations.sorted_by(violation => violation.0) {
+  for (cycle, each) in violations(results) {
     sheet.write_row(["{cycle}", each.kind.name, each.reset, each.other_signal else "", each.rule])
   }
 
