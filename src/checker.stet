@@ -1,6 +1,6 @@
 // Checks all of a rule set's rules against a trace's rows, and gives the verdict.
 import ./monitor { Monitor }
-import ./rule { Level, Rule, Sample, fails_at }
+import ./rule { Level, Rule, Sample, fails_at, second_of }
 import ./rule_set { max_cycle }
 
 pub type Cycle = Int where 0 <= it <= max_cycle
@@ -12,10 +12,8 @@ pub fn Findings.is_clean(self) -> Bool { @first_violations.all(cycle => cycle is
 
 pub data MissingSignal { name: Text }
 
-// The signal whose level is a sample's `second`. A rule about one line doesn't look at that.
 fn second_signal(rule: Rule) -> Str {
-  claim if rule.demand is :after(earlier) { result == earlier.signal }
-  claim if rule.demand is :quiet(output) { result == output.signal }
+  claim result == second_of(rule)
 
   rule.other_signal() else rule.line.signal
 }
@@ -27,7 +25,7 @@ spec fn is_wired(probe: Probe, signals: [Text]) -> Bool {
   probe.line_at < signals.size
     and probe.second_at < signals.size
     and signals[probe.line_at] == probe.monitor.rule.line.signal
-    and signals[probe.second_at] == second_signal(probe.monitor.rule)
+    and signals[probe.second_at] == second_of(probe.monitor.rule)
 }
 
 spec fn has_seen(probe: Probe, rows: [List<Level>]) -> Bool {
@@ -42,15 +40,19 @@ pub type Checker {
   pub readonly signals: List<Text>,
   pub readonly first_cycle: Cycle,
   pub readonly cycles: Size = 0,
-  rows: ProofOnly<List<List<Level>>> = proof_only([]),
+  pub readonly rows: ProofOnly<List<List<Level>>> = proof_only([]),
   probes: List<Probe>,
 }
   claim @cycles == @rows.size
   claim every probe in @probes { is_wired(probe, @signals) and has_seen(probe, @rows) }
 
-spec fn Checker.rules(self) -> [Rule] { @probes.map(probe => probe.monitor.rule) }
+pub spec fn Checker.rules(self) -> [Rule] { @probes.map(probe => probe.monitor.rule) }
 
 pub fn Checker.new(rules: [Rule], signals: [Text], first_cycle: Cycle) -> Checker {
+  claim succeeds == every rule in rules {
+    signals.has(rule.line.signal) and signals.has(second_of(rule))
+  }
+
   claim if succeeds { result.rules() == rules and result.signals == signals }
   claim if succeeds { result.first_cycle == first_cycle and result.cycles == 0 }
 

@@ -86,6 +86,15 @@ fn line_named(name: SignalName, rule_set: RuleSet) -> Line {
 // What a rule sees in one cycle: its own line, and the earlier line or the output that it names.
 pub data Sample { line: Level, second: Level }
 
+// The signal whose level is a sample's `second`. A rule about one line doesn't look at that.
+pub spec fn second_of(rule: Rule) -> SignalName {
+  match rule.demand {
+    :after(earlier) => earlier.signal
+    :quiet(output) => output.signal
+    :hold(_) | :deassert => rule.line.signal
+  }
+}
+
 pub spec fn is_asserted(line: Line, level: Level) -> Bool {
   (line.active is :low and level is :low) or (line.active is :high and level is :high)
 }

@@ -6,6 +6,7 @@
 import csv
 import ./checker { Checker, Cycle, Findings, MissingSignal }
 import ./rule { Level, Rule }
+import ./trace_format { cycle_of, has_columns, is_named, is_row, level_at, level_in }
 
 const max_line_bytes = 1 << 20
 
@@ -41,6 +42,21 @@ type Body {
   checker: Checker,
   is_watched: List<Bool>,  // for each signal, whether any rule names it
   row: List<Level>,        // kept between lines only to save allocating it
+  lines: ProofOnly<List<List<u8>>> = proof_only([]),
+}
+  claim @is_watched.size == @checker.signals.size and @row.size == @checker.signals.size
+  claim every at, signal in @checker.signals {
+    @is_watched[at] == is_named(@checker.rules(), signal)
+  }
+
+  // The checker has been given each line once, in order, with the levels that its cells stand for.
+  claim @checker.rows.size == @lines.size
+  claim every at, line in @lines { has_levels(@checker.rows[at], line, @is_watched) }
+
+spec fn has_levels(row: [Level], line: [u8], is_watched: [Bool]) -> Bool {
+  row.size == is_watched.size and every at, level in row {
+    if is_watched[at] { level_at(line, at) == level }
+  }
 }
 
 type Stage = before_header | before_rows(List<Text>) | rows(Body)
@@ -122,13 +138,22 @@ fn cycle_in(cell: [u8]) -> Cycle {
 }
 
 fn Body.new(rules: [Rule], signals: [Text], first_cycle: Cycle) -> Body {
-  var watched = Set<Text>(), found = Set<Text>()
-  for rule in rules {
-    watched.add(rule.line.signal)
-    if rule.other_signal() is some(signal) { watched.add(signal) }
+  claim succeeds == has_columns(rules, signals)
+  claim if succeeds {
+    result.checker.rules() == rules and result.checker.signals == signals
   }
 
-  for signal in signals {
+  claim if succeeds {
+    result.checker.first_cycle == first_cycle and result.lines.size == 0
+  }
+
+  watched = signals_named_by(rules)
+  var found = Set<Text>()
+  for at, signal in signals {
+    invariant every name: Text {
+      found.has(name) == (watched.has(name) and signals[..at].has(name))
+    }
+
     if found.has(signal) { fail Problem.repeated_signal(signal) }
     if watched.has(signal) { found.add(signal) }
   }
@@ -142,29 +167,86 @@ fn Body.new(rules: [Rule], signals: [Text], first_cycle: Cycle) -> Body {
   }
 }
 
-fn Body.add_row(edit self, line: [u8]) {
-  // A cycle that's left out could be one at which a rule fails, so a gap is refused.
-  var end = line.find_or_end(',')
-  expected = @checker.first_cycle + @checker.cycles
-  if cycle_in(line[..end]) != expected { fail Problem.wrong_cycle(expected) }
+fn signals_named_by(rules: [Rule]) -> Set<Text> {
+  claim every signal: Text { result.has(signal) == is_named(rules, signal) }
 
-  for at, is_watched in @is_watched {
-    if end == line.size { fail Problem.wrong_width(@row.size + 1) }
+  var named = Set<Text>()
+  for rule in rules {
+    named.add(rule.line.signal)
+    if rule.other_signal() is some(signal) { named.add(signal) }
+  }
+
+  named
+}
+
+fn Body.add_row(edit self, line: [u8]) {
+  spec before = old @checker
+  claim succeeds == is_row(before.rules(), before.signals, line, before.first_cycle + before.cycles)
+  claim if succeeds { @lines == old @lines + [copy line] }
+  claim @checker.rules() == before.rules() and @checker.signals == before.signals
+  claim @checker.first_cycle == before.first_cycle
+
+  // A cycle that's left out could be one at which a rule fails, so a gap is refused.
+  expected = @checker.first_cycle + @checker.cycles
+  end = line.find_or_end(',')
+  if cycle_in(line[..end]) != expected { fail Problem.wrong_cycle(expected) }
+  read_levels(line, end, @checker.signals, @is_watched, edit @row)
+  @checker.add(@row)
+  @lines = proof_only(@lines + [copy line])
+}
+
+// Reads the watched signals' cells into `row`. The cycle's cell ends at `cycle_end`.
+fn read_levels(
+  line: [u8],
+  cycle_end: Size,
+  signals: [Text],
+  is_watched: [Bool],
+  edit row: [Level],
+) {
+  proved require cycle_end == line.find_or_end(',')
+  proved require row.size == is_watched.size and signals.size == is_watched.size
+  spec cells = line.parts(',')
+  claim if succeeds { has_levels(row, line, is_watched) }
+  claim succeeds
+    == (cells.size == row.size + 1 and every at in 0..row.size {
+      if is_watched[at] { level_at(line, at) is not none }
+    })
+
+  var end = cycle_end
+  for at, is_read in is_watched {
+    invariant end <= line.size and at < cells.size and (end == line.size) == (cells.size == at + 1)
+    invariant if end < line.size { line[end + 1..].parts(',') == cells[at + 1..] }
+    invariant every done in 0..at {
+      if is_watched[done] { level_at(line, done) == row[done] }
+    }
+
+    if end == line.size { fail Problem.wrong_width(row.size + 1) }
     start = end + 1
-    end = start
-    while end < line.size and line[end] != ',' { end += 1 }
-    if is_watched {
-      @row[at] = level_of(line[start..end]) else fail Problem.bad_value(@checker.signals[at])
+    end = cell_end(line, start)
+    prove line[start..end] == cells[at + 1]
+    if is_read {
+      row[at] = level_of(line[start..end]) else fail Problem.bad_value(signals[at])
     }
   }
 
-  if end != line.size { fail Problem.wrong_width(@row.size + 1) }
-  @checker.add(@row)
+  if end != line.size { fail Problem.wrong_width(row.size + 1) }
+}
+
+// Most cells have a byte or two, for which this loop is quicker than `find_or_end`.
+fn cell_end(line: [u8], start: Size) -> Size {
+  require start <= line.size
+  claim result == start + line[start..].find_or_end(',')
+
+  var end = start
+  while end < line.size and line[end] != ',' { end += 1 }
+  end
 }
 
 const value_digits = ascii_set("0123456789abcdefABCDEFxzXZ")
 
 fn level_of(cell: [u8]) -> Level? {
+  claim result == level_in(cell)
+
   digits = cell.trim()
   if digits is ['1'] { return :high }
   if digits.is_empty() { return none }
