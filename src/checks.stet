@@ -65,23 +65,12 @@ fn check_file(take rules: List<Rule>, file: attachments.File) -> Outcome {
   blobs.read(database.upload_folder(), file.blob, 0, file.blob.size, chunk => {
     batch.extend(chunk)
     if batch.size >= batch_bytes {
-      reader = on_helper_thread(() => after_reading(reader, batch))
+      reader = on_helper_thread(() => reader.after(batch))
       batch.clear()
     }
   })
 
-  findings = on_helper_thread(() => {
-    var last = after_reading(reader, batch)
-    last.finish()
-  })
-
-  :checked(findings)
-}
-
-fn after_reading(reader: Reader, batch: [u8]) -> Reader {
-  var next = copy reader
-  next.add(batch)
-  next
+  :checked(on_helper_thread(() => reader.after(batch).finish()))
 }
 
 // All of a check's work goes through here, so that the core goes on serving requests.

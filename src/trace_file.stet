@@ -6,7 +6,12 @@
 import csv
 import ./checker { Checker, Cycle, Findings, MissingSignal }
 import ./rule { Level, Rule }
-import ./trace_format { cycle_of, has_columns, is_named, is_row, level_at, level_in }
+import ./trace_format {
+  cycle_of, has_columns, is_named, is_row, level_at, level_in, is_hopeless, filled, is_good_start,
+  is_header, is_readable, lines_of, signals_of,
+}
+
+part proofs/trace_file
 
 const max_line_bytes = 1 << 20
 
@@ -61,58 +66,120 @@ spec fn has_levels(row: [Level], line: [u8], is_watched: [Bool]) -> Bool {
 
 type Stage = before_header | before_rows(List<Text>) | rows(Body)
 
-pub type Reader {
-  rules: List<Rule>,
-  stage: Stage = :before_header,
-  line_number: Size = 1,
-  unfinished_line: List<u8> = [],
+// Whether the stage is the one that these lines lead to. None of them is blank.
+spec fn Stage.has_read(self, rules: [Rule], lines: [List<u8>]) -> Bool {
+  is_good_start(rules, lines) and match self {
+    :before_header => lines.size == 0
+    :before_rows(signals) => lines.size == 1 and signals == signals_of(lines[0])
+    :rows(body) => lines.size >= 2
+      and body.lines == lines[1..]
+      and body.checker.rules() == rules
+      and body.checker.signals == signals_of(lines[0])
+      and cycle_of(lines[1]) == body.checker.first_cycle
+  }
 }
 
-pub fn Reader.new(take rules: List<Rule>) -> Reader { Reader { rules } }
+// What has been made of a file's whole lines.
+type Progress {
+  stage: Stage = :before_header,
+  line_number: Size = 1,
+  lines: ProofOnly<List<List<u8>>> = proof_only([]),
+}
 
-pub fn Reader.add(edit self, piece: [u8]) {
-  var rest = piece
+spec fn Progress.is_sound(self, rules: [Rule]) -> Bool {
+  @stage.has_read(rules, filled(@lines)) and every line in @lines { line.size <= max_line_bytes }
+}
+
+// `file` is all of the pieces so far. Its methods take the reader, so one that has failed is gone,
+// and can't go on to call the rest of the file clean.
+pub type Reader {
+  pub readonly rules: List<Rule>,
+  pub readonly file: ProofOnly<List<u8>> = proof_only([]),
+  progress: Progress = Progress {},
+  unfinished_line: List<u8> = [],
+}
+  claim @file.parts('\n') == @progress.lines + [@unfinished_line]
+  claim @progress.is_sound(@rules) and @unfinished_line.size <= max_line_bytes
+
+pub fn Reader.new(take rules: List<Rule>) -> Reader {
+  claim result.rules == old rules and result.file.size == 0
+
+  Reader { rules }
+}
+
+pub fn Reader.after(take self, piece: [u8]) -> Reader {
+  claim if succeeds {
+    result.rules == old @rules and result.file == old @file + piece
+  }
+
+  claim if fails { is_hopeless(old @rules, old @file + piece) }
+
+  spec file = @file + piece
+  proof lines_go_on(@file, piece)
+  rules = take @rules
+  var progress = take @progress, unfinished_line = take @unfinished_line, rest = piece
   loop {
+    invariant file.parts('\n') == progress.lines + (unfinished_line + rest).parts('\n')
+    invariant progress.is_sound(rules) and not unfinished_line.has('\n')
+
     end = rest.find_or_end('\n')
-    if @unfinished_line.size + end > max_line_bytes { fail @unreadable(:line_too_long) }
-    if end == rest.size { return @unfinished_line.extend(rest) }
-    if @unfinished_line.is_empty() {
-      @add_line(rest[..end])
+    proof first_line_ends(unfinished_line, rest)
+    proof a_bad_line_is_final(rules, file, progress.lines.size)
+    prove file.parts('\n')[..progress.lines.size + 1]
+      == progress.lines + [unfinished_line + rest[..end]]
+    if unfinished_line.size + end > max_line_bytes { fail progress.unreadable(:line_too_long) }
+    if end == rest.size { break }
+    if unfinished_line.is_empty() {
+      progress.add_line(rest[..end], rules)
     } else {
-      @unfinished_line.extend(rest[..end])
-      @add_unfinished_line()
+      unfinished_line.extend(rest[..end])
+      progress.add_line(unfinished_line, rules)
+      unfinished_line.clear()
     }
 
     rest = rest[end + 1..]
   }
+
+  unfinished_line.extend(rest)
+  Reader { rules, file: proof_only(file), progress, unfinished_line }
 }
 
 // The last line doesn't need a line ending.
-pub fn Reader.finish(edit self) -> Findings {
-  @add_unfinished_line()
-  :rows(body) = @stage else fail @unreadable(:no_cycles)
+pub fn Reader.finish(take self) -> Findings {
+  claim succeeds == is_readable(old @rules, old @file)
+
+  var progress = take @progress
+  progress.add_line(@unfinished_line, @rules)
+  :rows(body) = progress.stage else fail progress.unreadable(:no_cycles)
   body.checker.findings()
 }
 
-fn Reader.unreadable(self, take problem: Problem) -> Unreadable {
+fn Progress.unreadable(self, take problem: Problem) -> Unreadable {
   Unreadable { line: @line_number, problem }
 }
 
-fn Reader.add_unfinished_line(edit self) {
-  line = replace(edit @unfinished_line, [])
-  @add_line(line)
-}
+fn Progress.add_line(edit self, line: [u8], rules: [Rule]) {
+  proved require @is_sound(rules) and line.size <= max_line_bytes
+  claim succeeds == is_good_start(rules, filled(old @lines + [copy line]))
+  claim if succeeds { @lines == old @lines + [copy line] and @is_sound(rules) }
 
-fn Reader.add_line(edit self, line: [u8]) {
+  proof one_more_line(@lines, line)
   cells = line.trim()
   if not cells.is_empty() {
-    @stage.add_line(cells, @rules) catch problem { fail @unreadable(problem) }
+    @stage.add_line(cells, rules, proof_only(filled(@lines))) catch problem {
+      fail @unreadable(problem)
+    }
   }
 
   @line_number += 1
+  @lines = proof_only(@lines + [copy line])
 }
 
-fn Stage.add_line(edit self, line: [u8], rules: [Rule]) {
+fn Stage.add_line(edit self, line: [u8], rules: [Rule], earlier: ProofOnly<List<List<u8>>>) {
+  proved require @has_read(rules, earlier)
+  claim succeeds == is_good_start(rules, earlier + [copy line])
+  claim if succeeds { @has_read(rules, earlier + [copy line]) }
+
   match edit self {
     :before_header => self = :before_rows(signals_in(line))
     :before_rows(signals) => {
@@ -125,8 +192,11 @@ fn Stage.add_line(edit self, line: [u8], rules: [Rule]) {
 }
 
 fn signals_in(header: [u8]) -> List<Text> {
+  claim succeeds == is_header(header)
+  claim if succeeds { result == signals_of(header) }
+
   text = header.utf8() else fail Problem.bad_header
-  rows = csv.rows(text.trim_prefix("\u{feff}"), ',') catch _ { fail Problem.bad_header }
+  rows = csv.rows(text, ',') catch _ { fail Problem.bad_header }
   [names] = rows else fail Problem.bad_header
   if names.first()?.trim() != "cycle" { fail Problem.bad_header }
   names[1..].map(name => copy name.trim())

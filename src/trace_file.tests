@@ -9,7 +9,7 @@ fn reader() -> Reader {
 
 fn read_in_pieces(file: [u8], size: Size) -> Findings {
   var trace = reader()
-  for piece in file.chunks(size) { trace.add(piece) }
+  for piece in file.chunks(size) { trace = trace.after(piece) }
   trace.finish()
 }
 

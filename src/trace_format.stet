@@ -1,5 +1,7 @@
 // What a trace file means, as README.md gives it. Nothing here is run. It's what trace_file.stet is
 // proved against, so it shares no code with that.
+import csv
+import system
 import ./rule { Level, Rule, second_of }
 
 spec fn is_value_digit(byte: u8) -> Bool {
@@ -44,4 +46,52 @@ pub spec fn is_row(rules: [Rule], signals: [Text], row: [u8], cycle: Int) -> Boo
     and every column, signal in signals {
       if is_named(rules, signal) { level_at(row, column) is not none }
     }
+}
+
+// A header is one record of CSV, whose first cell is "cycle". The rest name the signals.
+pub spec fn is_header(line: [u8]) -> Bool {
+  is_utf8(line)
+    and csv.is_table(csv.without_bom(line, true), ',', system.no_limit)
+    and records_in(line).size == 1
+    and records_in(line)[0].size > 0
+    and records_in(line)[0][0].trim() == "cycle"
+}
+
+pub spec fn records_in(line: [u8]) -> [List<List<u8>>] {
+  csv.table_of(csv.without_bom(line, true), ',')
+}
+
+pub spec fn signals_of(header: [u8]) -> [Text] {
+  if not is_header(header) { return [] }
+  records_in(header)[0][1..].map(name => name.trim().utf8() else "")
+}
+
+// The lines that aren't blank, without their padding.
+pub spec fn filled(lines: [List<u8>]) -> [List<u8>] {
+  lines.map(line => line.trim()).filter(line => line.size > 0)
+}
+
+// Whether nothing is wrong with these lines, as far as they go: a header, and then a row for each
+// cycle.
+pub spec fn is_good_start(rules: [Rule], lines: [List<u8>]) -> Bool {
+  if lines.size == 0 { return true }
+  if not is_header(lines[0]) { return false }
+  if lines.size == 1 { return true }
+  signals = signals_of(lines[0])
+  first_cycle = cycle_of(lines[1]) else return false
+  has_columns(rules, signals)
+    and every at in 1..lines.size { is_row(rules, signals, lines[at], first_cycle + at - 1) }
+}
+
+pub spec fn lines_of(file: [u8]) -> [List<u8>] { filled(file.parts('\n')) }
+
+pub spec fn is_readable(rules: [Rule], file: [u8]) -> Bool {
+  (every line in file.parts('\n') { line.size <= 1 << 20 })
+    and lines_of(file).size >= 2
+    and is_good_start(rules, lines_of(file))
+}
+
+// Whether a file that starts like this is unreadable, however it goes on.
+pub spec fn is_hopeless(rules: [Rule], start: [u8]) -> Bool {
+  every rest: List<u8> { not is_readable(rules, start + rest) }
 }
