@@ -1,6 +1,6 @@
 // Checks all of a rule set's rules against a trace's rows, and gives the verdict.
 import ./monitor { Monitor }
-import ./rule { Level, Rule, Sample, fails_at, second_of }
+import ./rule { Level, Rule, Sample, fails_at, is_first_violation, second_of }
 import ./rule_set { max_cycle }
 
 pub type Cycle = Int where 0 <= it <= max_cycle
@@ -18,14 +18,16 @@ fn second_signal(rule: Rule) -> Str {
   rule.other_signal() else rule.line.signal
 }
 
+pub spec fn column_of(name: Text, signals: [Text]) -> Int? {
+  signals.find_where(signal => signal == name)
+}
+
 // A monitor, and where in a row its two signals are.
 type Probe { monitor: Monitor, line_at: Size, second_at: Size }
 
 spec fn is_wired(probe: Probe, signals: [Text]) -> Bool {
-  probe.line_at < signals.size
-    and probe.second_at < signals.size
-    and signals[probe.line_at] == probe.monitor.rule.line.signal
-    and signals[probe.second_at] == second_of(probe.monitor.rule)
+  column_of(probe.monitor.rule.line.signal, signals) == probe.line_at
+    and column_of(second_of(probe.monitor.rule), signals) == probe.second_at
 }
 
 spec fn has_seen(probe: Probe, rows: [List<Level>]) -> Bool {
@@ -69,21 +71,13 @@ pub fn Checker.new(rules: [Rule], signals: [Text], first_cycle: Cycle) -> Checke
 
 // A header can have a million columns, which is too many to search for each rule.
 fn places_of(signals: [Text]) -> Map<Text, Size> {
-  claim every name: Text {
-    if result.get(name) is some(at) { signals.get(at) == name } else { not signals.has(name) }
-  }
+  claim every name: Text { result.get(name) == column_of(name, signals) }
 
   var places = Map<Text, Size>()
   for at, signal in signals {
-    invariant every name: Text {
-      if places.get(name) is some(found) {
-        signals.get(found) == name
-      } else {
-        not signals[..at].has(name)
-      }
-    }
+    invariant every name: Text { places.get(name) == column_of(name, signals[..at]) }
 
-    places[signal] = at
+    if not places.has(signal) { places[signal] = at }
   }
 
   places
@@ -113,10 +107,25 @@ spec fn Checker.fails_in(self, index: Int, cycle: Int) -> Bool {
     and fails_at(@probes[index].monitor.rule, @probes[index].monitor.seen, cycle - @first_cycle)
 }
 
+// What a rule sees in the rows, from the columns that have its signals' names.
+pub spec fn Checker.samples_for(self, rule: Rule) -> [Sample] {
+  line_at = column_of(rule.line.signal, @signals) else return []
+  second_at = column_of(second_of(rule), @signals) else return []
+  @rows.map(row => Sample {
+    line: row.get(line_at) else :other,
+    second: row.get(second_at) else :other,
+  })
+}
+
 pub fn Checker.findings(self) -> Findings {
   require @cycles > 0 and @first_cycle + @cycles - 1 <= max_cycle
   claim result.first_cycle == @first_cycle and result.last_cycle == @first_cycle + @cycles - 1
   claim result.first_violations.size == @rules().size
+
+  // Each entry belongs to the rule in the same place, and comes from that rule's own columns.
+  claim every index, rule in @rules() {
+    is_first_violation(result.first_violations[index], rule, @samples_for(rule), @first_cycle)
+  }
 
   // A violation is real, and there's none before it.
   claim every index, first in result.first_violations {
@@ -137,6 +146,7 @@ pub fn Checker.findings(self) -> Findings {
     every cycle in @first_cycle..=result.last_cycle { not @fails_in(index, cycle) }
   }
 
+  prove every probe in @probes { probe.monitor.seen == @samples_for(probe.monitor.rule) }
   Findings {
     first_cycle: @first_cycle,
     last_cycle: @first_cycle + @cycles - 1,

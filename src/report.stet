@@ -2,9 +2,10 @@
 import csv
 import json { Json }
 import ./checker { Findings }
-import ./rule { Rule, rules_of }
+import ./rule { Rule, asks_for, fails_at, is_first_violation, rules_of }
 import ./rule_set { RuleSet }
 import ./state { Outcome }
+import ./trace_format { are_findings_on, lines_of, samples_in }
 
 pub type Verdict = waiting | clean | violated | unreadable
 
@@ -102,4 +103,49 @@ pub fn violations_sheet(results: [RuleResult]) -> csv.Writer {
   }
 
   sheet
+}
+
+// The two proofs below go from the rule set that a team saved, and the bytes of its file, to what
+// it's shown. They start from what `Reader.finish` claims.
+pub proof fn clean_means_every_saved_rule_held(rule_set: RuleSet, file: [u8], findings: Findings) {
+  require are_findings_on(file, rules_of(rule_set), findings)
+
+  spec rows = lines_of(file).size - 1
+
+  // No row is left out for any rule.
+  claim every rule: Rule {
+    if asks_for(rule_set.resets, rule) { samples_in(file, rule).size == rows }
+  }
+
+  claim (verdict(:checked(findings)) is :clean) == every rule: Rule {
+    if asks_for(rule_set.resets, rule) {
+      every at in 0..rows { not fails_at(rule, samples_in(file, rule), at) }
+    }
+  }
+}
+
+spec fn is_right(shown: RuleResult, rule: Rule, file: [u8], first_cycle: Int) -> Bool {
+  is_about(shown, rule)
+    and is_first_violation(shown.first_violation, rule, samples_in(file, rule), first_cycle)
+}
+
+pub proof fn each_saved_rule_is_shown_its_first_violation(
+  rule_set: RuleSet,
+  file: [u8],
+  findings: Findings,
+  report: [RuleResult],
+) {
+  require are_findings_on(file, rules_of(rule_set), findings)
+  require report == results(rule_set, findings)
+  claim every rule: Rule {
+    if asks_for(rule_set.resets, rule) {
+      any shown in report { is_right(shown, rule, file, findings.first_cycle) }
+    }
+  }
+
+  claim every shown in report {
+    any rule: Rule {
+      asks_for(rule_set.resets, rule) and is_right(shown, rule, file, findings.first_cycle)
+    }
+  }
 }

@@ -145,6 +145,21 @@ pub spec fn fails_at(rule: Rule, samples: [Sample], at: Int) -> Bool {
   breaks_at(rule, samples, at) or (at == samples.size - 1 and is_left_undone(rule, samples))
 }
 
+// Whether `first` is the earliest cycle at which the rule fails, by the trace's own numbers, or is
+// none and the rule never fails.
+pub spec fn is_first_violation(
+  first: Int?,
+  rule: Rule,
+  samples: [Sample],
+  first_cycle: Int,
+) -> Bool {
+  match first {
+    some(cycle) => fails_at(rule, samples, cycle - first_cycle)
+      and every at in 0..cycle - first_cycle { not fails_at(rule, samples, at) }
+    none => every at in 0..samples.size { not fails_at(rule, samples, at) }
+  }
+}
+
 // A line is asserted for exactly `held` cycles from `start`, and released before and after that. It
 // fails its hold rule only if that's less than the minimum, and then just where it deasserts.
 pub proof fn minimum_is_exact(

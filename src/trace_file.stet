@@ -7,8 +7,8 @@ import csv
 import ./checker { Checker, Cycle, Findings, MissingSignal }
 import ./rule { Level, Rule }
 import ./trace_format {
-  cycle_of, has_columns, is_named, is_row, level_at, level_in, is_hopeless, filled, is_good_start,
-  is_header, is_readable, lines_of, signals_of,
+  are_findings_on, samples_in, cycle_of, has_columns, is_named, is_row, level_at, level_in,
+  is_hopeless, filled, is_good_start, is_header, is_readable, lines_of, signals_of,
 }
 
 part proofs/trace_file
@@ -147,10 +147,17 @@ pub fn Reader.after(take self, piece: [u8]) -> Reader {
 // The last line doesn't need a line ending.
 pub fn Reader.finish(take self) -> Findings {
   claim succeeds == is_readable(old @rules, old @file)
+  claim if succeeds { are_findings_on(old @file, old @rules, result) }
 
+  spec rules = @rules
+  spec file = @file
   var progress = take @progress
   progress.add_line(@unfinished_line, @rules)
   :rows(body) = progress.stage else fail progress.unreadable(:no_cycles)
+  prove every rule in rules { body.checker.samples_for(rule) == samples_in(file, rule) } by {
+    samples_agree(body, file, rule)
+  }
+
   body.checker.findings()
 }
 

@@ -2,7 +2,8 @@
 // proved against, so it shares no code with that.
 import csv
 import system
-import ./rule { Level, Rule, second_of }
+import ./checker { Findings, column_of }
+import ./rule { Level, Rule, Sample, is_first_violation, second_of }
 
 spec fn is_value_digit(byte: u8) -> Bool {
   byte is '0'..='9' | 'a'..='f' | 'A'..='F' | 'x' | 'z' | 'X' | 'Z'
@@ -94,4 +95,34 @@ pub spec fn is_readable(rules: [Rule], file: [u8]) -> Bool {
 // Whether a file that starts like this is unreadable, however it goes on.
 pub spec fn is_hopeless(rules: [Rule], start: [u8]) -> Bool {
   every rest: List<u8> { not is_readable(rules, start + rest) }
+}
+
+// What a rule sees in each row of a readable file.
+pub spec fn samples_in(file: [u8], rule: Rule) -> [Sample] {
+  lines = lines_of(file)
+  header = lines.first() else return []
+  signals = signals_of(header)
+  line_at = column_of(rule.line.signal, signals) else return []
+  second_at = column_of(second_of(rule), signals) else return []
+  lines[1..].map(row => Sample {
+    line: level_at(row, line_at) else :other,
+    second: level_at(row, second_at) else :other,
+  })
+}
+
+// Whether these are the right findings for the file.
+pub spec fn are_findings_on(file: [u8], rules: [Rule], findings: Findings) -> Bool {
+  lines = lines_of(file)
+  is_readable(rules, file)
+    and cycle_of(lines[1]) == findings.first_cycle
+    and cycle_of(lines[lines.size - 1]) == findings.last_cycle
+    and findings.first_violations.size == rules.size
+    and every index, rule in rules {
+      is_first_violation(
+        findings.first_violations[index],
+        rule,
+        samples_in(file, rule),
+        findings.first_cycle,
+      )
+    }
 }

@@ -63,3 +63,14 @@ proof fn a_bad_line_is_final(rules: [Rule], start: [u8], at: Int) {
     prove at == lines.size - 1 or (start + rest).parts('\n')[..at + 1] == lines[..at + 1]
   }
 }
+
+proof fn samples_agree(body: Body, file: [u8], rule: Rule) {
+  spec lines = lines_of(file)
+
+  require lines.size >= 2
+    and body.lines == lines[1..]
+    and body.checker.signals == signals_of(lines[0])
+  require body.checker.rules().has(rule)
+
+  claim body.checker.samples_for(rule) == samples_in(file, rule)
+}
