@@ -1,12 +1,14 @@
 // These tests run the real server on a simulated network, disk and clock.
 import json
+import system { Disk }
 import tasks
 import server/access_test { Customer }
 import server/request_search
 import server/scenarios {
-  Reply, TestClient, anonymous, as_user, becomes_true, day, kill, power_loss, set_disk_fault, start,
-  wait,
+  Reply, TestClient, anonymous, as_user, becomes_true, consistently, day, kill, power_loss,
+  set_disk_fault, start, wait,
 }
+import ./slow_reads { SlowReads, long_check, small_file_bytes }
 
 fn with_server(scenario: fn()) { scenarios.run(main, scenario) }
 
@@ -406,6 +408,51 @@ test "one team's flood doesn't stall another team's trace" with scenarios {
     while not is_checked(bo, urgent) { wait(20ms) }
     expect backlog > 50 and count_waiting(ann, flooded) > backlog - 20
     expect becomes_true(5m, () => count_waiting(ann, flooded) == 0)
+  })
+}
+
+fn main_with_slow_reads() -> u8 {
+  with Disk = SlowReads {} { main() }
+}
+
+// Founds a team, and has it upload more long traces than there are workers. Returns its path.
+fn flood(owner: TestClient) -> Text {
+  team = found_team(owner)
+  rules = add_rules(owner, team)
+  long_trace = clean_trace + "\n".repeat(small_file_bytes)
+  for _ in 0..20 { expect upload(owner, rules, long_trace).status() == 202 }
+  team
+}
+
+test "a flood of long checks takes two workers, so another team's trace doesn't wait"
+    with scenarios {
+  scenarios.run(main_with_slow_reads, () => {
+    (ann, bo) = (sign_up("ann"), sign_up("bo"))
+    bo_rules = add_rules(bo, found_team(bo))
+    flooded = List.filled_by(each(1, 3), _ => flood(ann))
+    if each(false, true) {  // A restart finds the whole backlog at once.
+      kill()
+      start([])
+    }
+
+    wait(1s)
+    urgent = add_trace(bo, bo_rules)
+    expect becomes_true(1s, () => is_checked(bo, urgent))
+    expect flooded.all(team => count_waiting(ann, team) == 20)
+    wait(long_check)
+    expect flooded.all(team => count_waiting(ann, team) == 18)
+  })
+}
+
+test "when floods do fill the workers, another team waits for one check, and not the backlog"
+    with scenarios {
+  scenarios.run(main_with_slow_reads, () => {
+    (ann, bo) = (sign_up("ann"), sign_up("bo"))
+    bo_rules = add_rules(bo, found_team(bo))
+    for _ in 0..8 { _ = flood(ann) }
+    urgent = add_trace(bo, bo_rules)
+    expect consistently(1s, () => not is_checked(bo, urgent))
+    expect becomes_true(long_check, () => is_checked(bo, urgent))
   })
 }
 

@@ -108,18 +108,38 @@ def the_widest_trace_is_checked(team):
     assert violations(report) == [("deassert", 7), ("quiet", 7)]
 
 
+def check_an_urgent_trace(team):
+    rules = team.save_rules([{"signal": "rst", "active": "high", "min_hold": 1}])
+    file = b"cycle,rst\n0,1\n1,0\n"
+    assert team.report(team.upload(rules, file, len(file)))["verdict"] == "clean"
+
+
 def a_flood_does_not_stall_an_urgent_trace(flooder, other):
     size = 64 << 20
     file = b"".join(long_trace(size))
     rules = flooder.save_rules(LONG_RULES)
-    urgent_rules = other.save_rules([{"signal": "rst", "active": "high", "min_hold": 1}])
     with ThreadPoolExecutor(12) as senders:
         flood = list(senders.map(lambda _: flooder.upload(rules, file, size), range(12)))
 
-    urgent = b"cycle,rst\n0,1\n1,0\n"
-    assert other.report(other.upload(urgent_rules, urgent, len(urgent)))["verdict"] == "clean"
+    check_an_urgent_trace(other)
     assert flooder.waiting() > 0, "the urgent trace was checked after the whole flood"
     assert all(flooder.report(trace)["verdict"] == "violated" for trace in flood)
+
+
+def long_checks_do_not_stall_an_urgent_trace(flooder, other):
+    """Each of the flood's checks computes for many seconds. They're left running."""
+    lines = [f"r{i}" for i in range(70)]
+    quiet = [{"signal": line, "level": "high"} for line in lines[:34]]
+    rules = flooder.save_rules([
+        {"signal": line, "active": "high", "min_hold": 1, "after": lines[:i], "quiet": quiet}
+        for i, line in enumerate(lines)])
+    file = f"cycle,{','.join(lines)}\n".encode()
+    file += b"".join(b"%d%s\n" % (cycle, b",1" * 70) for cycle in range(400_000))
+    with ThreadPoolExecutor(12) as senders:
+        list(senders.map(lambda _: flooder.upload(rules, file, len(file)), range(12)))
+
+    check_an_urgent_trace(other)
+    assert flooder.waiting() == 12, "the urgent trace waited for one of the flood's checks"
 
 
 def main():
@@ -143,6 +163,8 @@ def main():
 
         download = send(red.token, "GET", f"{trace}/file")
         assert sum(map(len, iter(lambda: download.read(1 << 20), b""))) == MAX_TRACE_BYTES
+
+        long_checks_do_not_stall_an_urgent_trace(red, blue)
         server.terminate()
         assert server.wait(40) == 0, "the server didn't stop cleanly"
     finally:
