@@ -311,7 +311,7 @@ fn read_levels(
 
 // Most cells have a byte or two, for which this loop is quicker than `find_or_end`.
 fn cell_end(line: [u8], start: Size) -> Size {
-  require start <= line.size
+  proved require start <= line.size
   claim result == start + line[start..].find_or_end(',')
 
   var end = start
@@ -324,6 +324,7 @@ const value_digits = ascii_set("0123456789abcdefABCDEFxzXZ")
 fn level_of(cell: [u8]) -> Level? {
   claim result == level_in(cell)
 
+  if cell is ['0'] { return :low }  // This is only a shortcut, for the commonest cell.
   digits = cell.trim()
   if digits is ['1'] { return :high }
   if digits.is_empty() { return none }
