@@ -13,9 +13,11 @@ import server/jobs
 import server/private_rows { Private }
 import server/saved_state { Tx }
 import ./access
+import ./checker { Findings }
 import ./rule { Rule, rules_of }
 import ./state { database, Outcome, State, Trace }
 import ./trace_file { Reader, Unreadable }
+import ./trace_format { are_findings_on }
 
 // Teams take turns, and no team can fill the workers, so one is usually free for a newcomer.
 const workers = 8
@@ -61,16 +63,32 @@ fn check(job: jobs.Job<TraceKey>) -> Outcome? {
 // server/attachments can only send a file to a client, so this reads it through server/blobs, which
 // stores it.
 fn check_file(take rules: List<Rule>, file: attachments.File) -> Outcome {
-  var reader = Reader(rules), batch = List<u8>()
-  blobs.read(database.upload_folder(), file.blob, 0, file.blob.size, chunk => {
-    batch.extend(chunk)
-    if batch.size >= batch_bytes {
-      reader = on_helper_thread(() => reader.after(batch))
-      batch.clear()
-    }
-  })
+  var reading = Reading { reader: Reader(rules) }
+  blobs.read(database.upload_folder(), file.blob, 0, file.blob.size, chunk => reading.add(chunk))
+  :checked(reading.finish())
+}
 
-  :checked(on_helper_thread(() => reader.after(batch).finish()))
+// A reader, and the bytes that it hasn't been given yet.
+type Reading { reader: Reader, batch: List<u8> = [] }
+
+spec fn Reading.file(self) -> [u8] { @reader.file + @batch }
+
+fn Reading.add(edit self, chunk: [u8]) {
+  claim if succeeds {
+    @file() == (old self).file() + chunk and @reader.rules == old @reader.rules
+  }
+
+  @batch.extend(chunk)
+  if @batch.size >= batch_bytes {
+    @reader = on_helper_thread(() => @reader.after(@batch))
+    @batch.clear()
+  }
+}
+
+fn Reading.finish(self) -> Findings {
+  claim if succeeds { are_findings_on(@file(), @reader.rules, result) }
+
+  on_helper_thread(() => @reader.after(@batch).finish())
 }
 
 // All of a check's work goes through here, so that the core goes on serving requests.

@@ -6,7 +6,7 @@ import server/access_test { Customer }
 import server/request_search
 import server/scenarios {
   Reply, TestClient, anonymous, as_user, becomes_true, consistently, day, kill, power_loss,
-  set_disk_fault, start, wait,
+  read_file_bytes, set_disk_fault, start, stored_rows, wait, write_file,
 }
 import ./slow_reads { SlowReads, long_check, small_file_bytes }
 
@@ -317,6 +317,26 @@ test "a file that can't be read to its end isn't clean, and its report says why"
 
     report = report_for(ann, add_trace(ann, rules, file))
     expect report.text_at("verdict") == "unreadable" and report.text_at("problem") == problem
+  })
+}
+
+test "a trace that's damaged on the disk gets no verdict until it's restored" with scenarios {
+  scenarios.run(main_with_slow_reads, () => {
+    ann = sign_up("ann")
+    file = clean_trace + "\n".repeat(small_file_bytes) + "14,0,0,00,1"
+    trace = add_trace(ann, add_rules(ann, found_team(ann)), file)
+    kill()
+
+    // Either kind of damage would leave a clean trace.
+    blob = json.parse(stored_rows("traces")[0].value).at("row").at("file").at("blob")
+    path = "data/blobs/{blob.at("blob$").text()}"
+    stored = read_file_bytes(path) else panic("the trace isn't at {path}")
+    write_file(path, each(stored.replace("14,0", "14,1"), copy stored[..clean_trace.size]))
+    start([])
+    expect consistently(2 * long_check, () => not is_checked(ann, trace))
+
+    write_file(path, stored)
+    expect report_for(ann, trace).int_at("rules.1.first_violation") == 14
   })
 }
 
