@@ -8,6 +8,7 @@ import server/scenarios {
   Reply, TestClient, anonymous, as_user, becomes_true, consistently, day, kill, power_loss,
   read_file_bytes, set_disk_fault, start, stored_rows, wait, write_file,
 }
+import server/two_worlds
 import ./slow_reads { SlowReads, long_check, small_file_bytes }
 
 fn with_server(scenario: fn()) { scenarios.run(main, scenario) }
@@ -555,6 +556,24 @@ test "each route keeps teams apart" with scenarios {
     :shared_reply("GET /"),                      // The page is the same for everyone.
     :shared_reply("GET /page.js"),
   ])
+}
+
+test "an outsider can't tell that a team has saved a rule set and checked a trace" with scenarios {
+  set_time_limit(5m)
+  two_worlds.run(with_server, worlds => {
+    (ann, bo) = (sign_up("ann"), sign_up("bo"))
+    (team, bo_team) = (found_team(ann), found_team(bo))
+    bo_rules = add_rules(bo, bo_team)
+    expect bo.delete("{bo_team}/keys/{make_key(bo, bo_team).text_at("id")}").status() == 204
+
+    // A server's first upload is a few milliseconds slower, so that's done in both worlds.
+    _ = report_for(bo, add_trace(bo, bo_rules))
+    _ = worlds.secretly(ann, [bo], () => {
+      report_for(ann, add_trace(ann, add_rules(ann, team), bad_trace))
+    })
+
+    _ = report_for(bo, add_trace(bo, bo_rules, bad_trace))  // Bo has the very same file.
+  })
 }
 
 test "no sequence of requests breaks a rule" (seed: request_search.Seed) with scenarios {

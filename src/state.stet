@@ -1,5 +1,6 @@
 // The stored data, and the rules that it follows. Rows are kept in memory, and each change is
 // synced to a log on disk before its response is sent.
+import server/api_keys
 import server/attachments
 import server/private_rows { Private }
 import server/saved_state { Tx }
@@ -103,6 +104,7 @@ pub State is saved_state.Stored {
     )
 
     guard_memberships(before, after, edit tx)
+    guard_against_outsiders(before, after, edit tx)
     guard_rule_sets(before, after, edit tx)
     guard_traces(before, after, edit tx)
   }
@@ -143,6 +145,27 @@ fn guard_memberships(before: State, after: State, edit tx: Tx) {
     has_room,
     message: "The team has too many members and invitations.",
   )
+}
+
+// Routes ask access.stet first. This is for the day that one doesn't.
+fn guard_against_outsiders(before: State, after: State, edit tx: Tx) {
+  State { rule_sets, traces, .. } = after
+
+  is_by_insider = rule_sets.all_changes(before.rule_sets, ((team, _), _, _) => {
+    before.seats.has((team, tx.user_id))
+  })
+    and traces.all_changes(before.traces, ((team, _), was, _) => {
+      before.seats.has((team, tx.user_id)) or (was is none and is_by_key_of(team, tx))
+    })
+
+  tx.guard_rule(
+    "only members change a team's rule sets and traces, but its keys may add traces",
+    is_by_insider,
+  )
+}
+
+fn is_by_key_of(team: Str, tx: Tx) -> Bool {
+  api_keys.list(tx.members, :team(team)).any(key => tx.user_id == "key:{key.id}")
 }
 
 fn guard_rule_sets(before: State, after: State, edit tx: Tx) {

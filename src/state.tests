@@ -88,6 +88,21 @@ test "a team has at most 1,000 members and invitations" {
   expect not is_allowed("ann", state => for i in 3..1_001 { invite(edit state, i) })
 }
 
+test "only its members change a team's rule sets and traces" {
+  user = each("bo", "cy", "key:0", "")
+  is_member = user == "bo"
+  expect is_allowed(user, state => state.rule_sets.put(("red", "1"), a_rule_set("red")))
+    == is_member
+  expect is_allowed(user, state => state.traces.put(("red", "1"), a_trace("red"))) == is_member
+  expect is_allowed(user, state => {
+    state.traces.remove(("red", "0"))
+    state.outcomes.remove(("red", "0"))
+  }) == is_member
+
+  expect not is_allowed(user, state => state.rule_sets.put(("blue", "1"), a_rule_set("blue")))
+  expect not is_allowed(user, state => state.traces.put(("blue", "1"), a_trace("blue")))
+}
+
 test "a saved rule set never changes" {
   expect not is_allowed("ann", state => state.rule_sets.put(("red", "0"), a_rule_set("red", 2)))
 }
