@@ -37,6 +37,15 @@ pub fn admit(state: State, caller: http.SignedIn<Text>, team: Str, action: Actio
     result.reader.owner == team and state.seats.has((team, caller.id))
   }
 
+  claim succeeds
+    == (state.seats.get((team, caller.id)) is some(held)
+      and (held is :owner or action is not :manage_members))
+
+  // An outsider's refusal doesn't depend on anything that's stored.
+  claim if not state.seats.has((team, caller.id)) {
+    fails error.Error(refusal) and identical(refusal, error.not_found())
+  }
+
   role = error.found(state.seats.get((team, caller.id)))
   if not may(role, action) { fail error.forbidden(code: "not_allowed") }
   Viewer { reader: private_rows.read_as(team) }
@@ -56,6 +65,14 @@ pub fn admit_person_or_script(
   claim if succeeds { result.reader.owner == team }
   claim if succeeds {
     state.seats.has((team, caller.id)) or api_keys.team_of(accounts, caller) == team
+  }
+
+  claim if api_keys.team_of(accounts, caller) == team {
+    succeeds == (action is :see_rule_sets | :upload_traces | :see_traces)
+  }
+
+  claim if api_keys.team_of(accounts, caller) != team and not state.seats.has((team, caller.id)) {
+    fails error.Error(refusal) and identical(refusal, error.not_found())
   }
 
   if api_keys.team_of(accounts, caller) != team { return admit(state, caller, team, action) }

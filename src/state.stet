@@ -95,7 +95,9 @@ pub State is saved_state.Stored {
       and traces.all_changes(before.traces, (key, _, row) => is_owned_by(key.0, row))
       and outcomes.all_changes(before.outcomes, (key, _, row) => is_owned_by(key.0, row))
 
-    tx.guard_rule("a row is private to the team that it's filed under", is_filed_right)
+    kept_is_filed_right =
+      tx.keeps_rule("a row is private to the team that it's filed under", is_filed_right)
+    proved require kept_is_filed_right
 
     tx.guard_rule(
       "one person founds at most 100 teams",
@@ -173,7 +175,8 @@ fn guard_rule_sets(before: State, after: State, edit tx: Tx) {
 
   // A report is read against its rule set, so an edit would change what old reports say.
   is_unedited = rule_sets.all_changes(before.rule_sets, (_, was, now) => was is none or now is none)
-  tx.guard_rule("a saved rule set never changes", is_unedited)
+  kept_is_unedited = tx.keeps_rule("a saved rule set never changes", is_unedited)
+  proved require kept_is_unedited
 
   has_room = rule_sets.all_changes(before.rule_sets, ((team, _), _, _) => {
     rule_sets.count_under(team) <= max_rule_sets
@@ -192,14 +195,16 @@ fn guard_traces(before: State, after: State, edit tx: Tx) {
   is_unedited = traces.all_changes(before.traces, (_, was, now) => was is none or now is none)
     and outcomes.all_changes(before.outcomes, (_, was, now) => was is none or now is none)
 
-  tx.guard_rule("a trace and its outcome never change", is_unedited)
+  kept_is_unedited = tx.keeps_rule("a trace and its outcome never change", is_unedited)
+  proved require kept_is_unedited
 
   go_together = outcomes.all_changes(
     before.outcomes,
     (key, _, _) => outcomes.has(key) == traces.has(key),
   ) and traces.all_changes(before.traces, (key, _, _) => traces.has(key) or not outcomes.has(key))
 
-  tx.guard_rule("an outcome is kept just as long as its trace", go_together)
+  kept_go_together = tx.keeps_rule("an outcome is kept just as long as its trace", go_together)
+  proved require kept_go_together
 
   keeps_rule_set = rule_sets.all_changes(before.rule_sets, (key, _, now) => {
     now is not none or traces.count_by(it => it.rule_set, key) == 0
