@@ -183,3 +183,23 @@ pub proof fn minimum_is_exact(
       == (held < minimum and at == start + held)
   }
 }
+
+// The same goes for each pulse of a line that's reset many times, whatever comes before and after.
+pub proof fn each_pulse_is_measured_exactly(
+  line: Line,
+  minimum: HoldCycles,
+  samples: [Sample],
+  start: Size,
+  held: Size,
+) {
+  spec end = start + held
+
+  require held >= 1 and end < samples.size
+  require start == 0 or not is_asserted(line, samples[start - 1].line)
+  require every i in start..end { is_asserted(line, samples[i].line) }
+  require not is_asserted(line, samples[end].line)
+
+  claim every at in start..=end {
+    fails_at(Rule { line, demand: :hold(minimum) }, samples, at) == (held < minimum and at == end)
+  }
+}

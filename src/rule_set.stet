@@ -94,6 +94,17 @@ spec fn has_loop(resets: [Reset]) -> Bool {
   }
 }
 
+// This checks `has_loop` against a loop as a person would draw it: each line is after the one
+// before, and the first is after the last.
+pub proof fn a_ring_is_a_loop(resets: [Reset], ring: List<Reset>) {
+  require ring.size > 0 and every reset in ring { resets.has(reset) }
+  require ring[0].after.has(ring[ring.size - 1].signal)
+  require every at in 1..ring.size { ring[at].after.has(ring[at - 1].signal) }
+  claim has_loop(resets)
+
+  prove is_deadlock(ring)
+}
+
 pub fn RuleSet.of(resets: [Reset]) -> RuleSet {
   claim succeeds == (fits(resets) and is_well_named(resets) and not has_loop(resets))
   claim if succeeds { result.resets == resets }
