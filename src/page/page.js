@@ -82,9 +82,21 @@ async function showTraces() {
   }))
 
   clearTimeout(nextRefresh)
-  if (traces.some(trace => trace.verdict === "waiting")) {
-    nextRefresh = setTimeout(handler(showTraces), 2000)
-  }
+  if (traces.some(trace => trace.verdict === "waiting")) refreshSoon()
+}
+
+// This keeps trying through an outage, and takes its message back afterward.
+function refreshSoon(lastFailure) {
+  clearTimeout(nextRefresh)
+  nextRefresh = setTimeout(async () => {
+    try {
+      await showTraces()
+      if (element("message").textContent === lastFailure) say("")
+    } catch (failure) {
+      say(failure.message)
+      refreshSoon(failure.message)
+    }
+  }, 2000)
 }
 
 async function upload() {

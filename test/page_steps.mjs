@@ -1,0 +1,183 @@
+// What a member does on the upload page. page.sh runs this.
+import assert from "node:assert/strict"
+import { spawn } from "node:child_process"
+import { once } from "node:events"
+import { setTimeout as sleep } from "node:timers/promises"
+import { Tab } from "./fake_browser.mjs"
+
+const origin = process.env.URL
+const password = "a long password"
+
+const resets = [
+  { signal: "por_n", active: "low", min_hold: 2 },
+  { signal: "core_rst", active: "high", min_hold: 3, after: ["por_n"], quiet: [{ signal: "<b>tx" }] },
+]
+
+const header = "cycle,por_n,core_rst,<b>tx\n"
+const cleanTrace = `${header}0,0,1,0\n1,0,1,0\n2,1,1,0\n3,1,0,1\n`
+const badTrace = `${header}0,0,1,1\n1,0,1,0\n2,1,0,0\n`
+
+async function call(token, method, path, body) {
+  const headers = { authorization: `Bearer ${token}`, "content-type": "application/json" }
+  const response = await fetch(origin + path, { method, headers, body: JSON.stringify(body) })
+  assert(response.ok, `${method} ${path} got ${response.status}`)
+  return response.status === 204 ? null : response.json()
+}
+
+const signUp = async name => (await call("", "POST", "/join", { name, password })).token
+
+// Signs someone up, with a team that has one rule set.
+async function newMember(name) {
+  const token = await signUp(name)
+  const team = `/teams/${(await call(token, "POST", "/teams", { name: "red" })).id}`
+  const { id } = await call(token, "POST", `${team}/rule-sets`, { name: "soc", resets })
+  return { token, team, rules: `${team}/rule-sets/${id}` }
+}
+
+async function logIn(name, typedPassword = password) {
+  const tab = await Tab.open(origin)
+  tab.field("Name").value = name
+  tab.field("Password").value = typedPassword
+  await tab.click("Log in")
+  return tab
+}
+
+async function upload(tab, name, contents) {
+  tab.field("Trace").files = [new File([contents], name)]
+  await tab.click("Upload")
+}
+
+const verdicts = tab => tab.cells("traces").map(([name, , verdict]) => `${name}: ${verdict}`)
+
+// Lets the page refresh itself until it stops.
+async function settle(tab) {
+  for (let tries = 0; await tab.runTimers(); tries++) {
+    assert(tries < 2_000, "the page never stopped refreshing")
+    await sleep(20)
+  }
+}
+
+async function aMemberUploadsTracesAndReadsTheirReports() {
+  const { token, team } = await newMember("ann")
+  const tab = await logIn("ann")
+  const oddName = "run #2 & <i>é+.csv"
+  await upload(tab, "good.csv", cleanTrace)
+  await upload(tab, "empty.csv", "")
+  await upload(tab, oddName, badTrace)
+  assert.equal(tab.text("message"), `Uploaded ${oddName}.`)
+  await settle(tab)
+  assert.deepEqual(verdicts(tab), [`${oddName}: violated`, "empty.csv: unreadable", "good.csv: clean"])
+
+  await tab.click("Report", tab.rows("traces")[0])
+  assert.equal(tab.text("report-title"), `${oddName}: violated`)
+  assert.equal(tab.text("report-note"), "Cycles 0 to 2")
+  assert.deepEqual(tab.cells("rules"), [
+    ["por_n is held for at least 2 cycles", "none"],
+    ["por_n is deasserted when the trace ends", "none"],
+    ["core_rst is held for at least 3 cycles", "2"],
+    ["core_rst is deasserted when the trace ends", "none"],
+    ["core_rst deasserts after por_n", "2"],
+    ["<b>tx is low while core_rst is asserted", "0"],
+  ])
+
+  await tab.click("Download violations")
+  const [{ name, file }] = tab.downloads
+  assert.equal(name, `violations-${oddName}`)
+  assert.deepEqual((await file.text()).trim().split(/\r?\n/), [
+    "first_violation,kind,reset,other_signal,rule",
+    '"0","quiet","core_rst","<b>tx","<b>tx is low while core_rst is asserted"',
+    "2,hold,core_rst,,core_rst is held for at least 3 cycles",
+    "2,order,core_rst,por_n,core_rst deasserts after por_n",
+  ])
+
+  await tab.click("Report", tab.rows("traces")[1])
+  assert.equal(tab.text("report-note"), "the trace has no cycles")
+  assert.deepEqual(tab.cells("rules"), [])
+  assert.equal(tab.buttons("Download violations").length, 0)
+
+  const { traces } = await call(token, "GET", `${team}/traces`)
+  assert.deepEqual(traces.map(trace => trace.bytes), [badTrace.length, 0, cleanTrace.length])
+}
+
+async function aTraceGoesToTheChosenTeamAndRuleSet() {
+  const { token } = await newMember("bo")
+  const blue = `/teams/${(await call(token, "POST", "/teams", { name: "blue" })).id}`
+
+  // There's more than a page of these, and only the oldest fails the trace.
+  for (let i = 0; i < 201; i++) {
+    const line = { ...resets[0], min_hold: i === 0 ? 3 : 2 }
+    await call(token, "POST", `${blue}/rule-sets`, { name: `set ${i}`, resets: [line] })
+  }
+
+  const tab = await logIn("bo")
+  await upload(tab, "red.csv", cleanTrace)
+  await settle(tab)
+  await tab.click("Report")
+  await tab.choose("Team", "blue")
+  assert.equal(tab.text("report-title"), undefined)
+  assert.equal(tab.options("Rule set").length, 201)
+  await tab.choose("Rule set", "set 0")
+  await upload(tab, "blue.csv", cleanTrace)
+  await settle(tab)
+  assert.deepEqual(verdicts(tab), ["blue.csv: violated"])
+  await tab.choose("Team", "red")
+  assert.deepEqual(verdicts(tab), ["red.csv: clean"])
+}
+
+async function aRefusedUploadIsShownAndCanBeTriedAgain() {
+  const { token, rules } = await newMember("cy")
+  const tab = await logIn("cy")
+  await call(token, "DELETE", rules)
+  await upload(tab, "run.csv", cleanTrace)
+  assert.equal(tab.text("message"), "it wasn't found")
+  assert.deepEqual(verdicts(tab), [])
+  assert(!tab.buttons("Upload")[0].disabled)
+}
+
+async function aWaitingTraceIsFollowedThroughAnOutage() {
+  await newMember("di")
+  const tab = await logIn("di")
+
+  // The check may be over before the page first asks, so this makes it look slow.
+  tab.editReply = text => text.replace('"clean"', '"waiting"')
+  await upload(tab, "long.csv", cleanTrace)
+  tab.editReply = null
+  assert.deepEqual(verdicts(tab), ["long.csv: waiting"])
+  assert(tab.buttons("Report")[0].disabled)
+
+  tab.isOffline = true
+  await tab.runTimers()
+  assert.equal(tab.text("message"), "Failed to fetch")
+  tab.isOffline = false
+  await settle(tab)
+  assert.deepEqual(verdicts(tab), ["long.csv: clean"])
+  assert.equal(tab.text("message"), "")
+}
+
+async function loggingInAndOut() {
+  await signUp("ed")
+  const refused = await logIn("ed", "the wrong password")
+  assert.equal(refused.text("message"), "those details don't match an account")
+  assert.equal(refused.buttons("Upload").length, 0)
+
+  const tab = await logIn("ed")
+  assert.equal(tab.text("message"), "You aren't in a team yet.")
+  assert.equal(tab.buttons("Log in").length, 0)
+  const headers = { authorization: tab.lastAuthorization }
+  assert.equal((await fetch(`${origin}/teams`, { headers })).status, 200)
+  await tab.click("Log out")
+  assert.equal(tab.buttons("Log in").length, 1)
+  assert.equal((await fetch(`${origin}/teams`, { headers })).status, 401)
+}
+
+const server = spawn(process.env.PROGRAM, { stdio: ["ignore", "pipe", "inherit"] })
+try {
+  await once(server.stdout, "data")
+  await aMemberUploadsTracesAndReadsTheirReports()
+  await aTraceGoesToTheChosenTeamAndRuleSet()
+  await aRefusedUploadIsShownAndCanBeTriedAgain()
+  await loggingInAndOut()
+  await aWaitingTraceIsFollowedThroughAnOutage()
+} finally {
+  server.kill("SIGKILL")
+}
