@@ -27,8 +27,10 @@
   and gets no results. Its spreadsheet is refused with 409, as a waiting trace's is.
 - A trace may begin with a line released, as long as the line is reset later.
 - Eight traces are checked at a time, at most two of them for one team, and teams take turns. A
-  team's urgent trace does wait behind that same team's backlog.
-- A check that fails because of the machine is tried again, and its trace stays `waiting`.
+  team's urgent trace does wait behind that same team's backlog. If enough teams flood at once to
+  fill all eight, another team's trace waits its turn for a check to end.
+- A check that fails because of the machine is tried again, and its trace stays `waiting`. That
+  includes a file that has been damaged on the disk, until it's restored.
 - An invitation works once, for a week. It ends if its maker stops being an owner.
 - A key is revoked when the member who made it leaves the team.
 - A team always has an owner. Teams and accounts can't be deleted.

@@ -43,7 +43,8 @@ A member can also log in at http://127.0.0.1:8080 in a browser, to upload traces
 A trace is CSV, with a row for every cycle. The first column is `cycle`, which starts at any number
 and goes up by one. The others are signals, and those that no rule names are ignored. A value is
 low if all of its digits are `0`, and high if it's just `1`. Any other mix of hex digits, `x` and
-`z` is neither. Only the header's cells may be quoted.
+`z` is neither. Only the header's cells may be quoted. Blank lines, and spaces around a cell, are
+ignored.
 
 A trace's `verdict` is `waiting`, `clean`, `violated`, or `unreadable` with a `problem` that says why.
 
@@ -84,26 +85,52 @@ take `limit`, and `from`, which is the `next` of the page before. A write that r
 
 ## What's proved, and what's tested
 
-Proved, for any rules and any rows of levels, against the table of rules as src/rule.stet states it:
-- A reported violation is real, and its rule fails at no earlier cycle.
+The proofs are against the table of rules as src/rule.stet states it, and the file format as
+src/trace_format.stet does.
+
+Proved, from any saved rule set and the bytes of any file:
+- The rules that are checked are just those that the rule set has: each hold, deassertion, order and
+  quiet output, with its own levels and minimum.
+- Every row of the file is checked once and in order, however the file is cut into pieces. Each
+  signal is read from the column that has its name, at the level that's given above.
+- The reader refuses a file exactly when it breaks the format, and then gives no findings.
+- A report shows each rule beside its own first violation. The rule fails at that cycle, and at no
+  earlier one.
 - A rule is shown as held, and a trace as clean, exactly when there's no cycle at which it fails.
-- A line that's reset once passes its hold rule if it's held for its minimum or more. If it's held
-  for less, even by one cycle, it fails where it deasserts.
+- Each reset pulse passes the hold rule if it lasts for the minimum or more. If it's shorter, even by
+  one cycle, it fails where it ends.
+- The rows that are picked for the spreadsheet are just the violations, earliest first.
+
+Those stop at the edges of a check, and say nothing of one that panics or never ends. These are
+only tested:
+- Fetching the trace's own rule set and file, passing the file's bytes to the reader, and saving the
+  findings under that trace. A file that's damaged on the disk gets no verdict.
+- Reading a rule set from JSON, and writing a report as JSON or as a spreadsheet.
+- The sentence that describes each rule, and the one that says why a file is unreadable.
 
 Also proved:
-- A rule set that's accepted has no loop in its order, and one that's refused for a loop has one.
+- A rule set is accepted exactly when it's within the limits, lists nothing twice, orders only its
+  own lines and has no loop. One that's refused for a loop has one.
 - A team's rule sets, traces and reports can be opened only for one of its members or keys, or for
-  the job that checks its trace. That trusts sign-in.
+  the job that checks its trace. The check of access gives an outsider the same 404 whatever is
+  stored, passes only an owner for managing members, and passes a key only for reading and
+  uploading. That trusts sign-in. That each route asks for the right permission is only tested.
+- No route or job edits a saved rule set, trace or report, makes one private to another team than
+  the one it's filed under, or leaves a report without its trace. That trusts Stet's store.
 
-Only tested:
-- Turning a CSV file into rows of levels and a rule set into its list of rules, and writing the
-  findings out as JSON and as a spreadsheet.
+Checked on every change to the data, and not proved: only a team's members change its rule sets and
+traces, apart from its keys' uploads. People join only by invitation, a team keeps an owner, a rule
+set outlasts its traces, and the quotas on teams, members, rule sets and traces hold.
+
+Also only tested:
 - An accepted trace gets its report, through crashes, power losses and a failing disk.
-- One team's flood doesn't stall another team's trace.
-- What each role may do, and that no route lets one team see or change another's data.
-- The largest rule set and a 1 GiB trace work, which test/largest.py runs through the built server.
+- One team's flood, of short checks or long ones, doesn't stall another team's trace.
+- No route lets one team change another's data, and no reply tells an outsider that a team has saved
+  or checked anything. How long a reply takes isn't compared.
+- The largest rule set, the widest trace and a 1 GiB trace work, which test/largest.py runs through
+  the built server.
+- The page logs in, uploads, follows a check, shows its report and downloads the spreadsheet.
+  test/page.sh runs its script against the built server, in a small stand-in for a browser. That
+  needs Node.js 20 or later as the command `nodejs`, and is skipped without it.
 
-Checked on every change to the data: rule sets, traces and reports are never edited, people join
-only by invitation, a team keeps an owner, and the quotas hold.
-
-Not tested: the page's script has never been run in a browser. The routes that it calls are tested.
+Not tested: how the page looks, or anything else that takes a real browser.
