@@ -101,8 +101,6 @@ pub proof fn a_ring_is_a_loop(resets: [Reset], ring: List<Reset>) {
   require ring[0].after.has(ring[ring.size - 1].signal)
   require every at in 1..ring.size { ring[at].after.has(ring[at - 1].signal) }
   claim has_loop(resets)
-
-  prove is_deadlock(ring)
 }
 
 pub fn RuleSet.of(resets: [Reset]) -> RuleSet {

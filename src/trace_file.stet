@@ -120,13 +120,10 @@ pub fn Reader.after(take self, piece: [u8]) -> Reader {
   var progress = take @progress, unfinished_line = take @unfinished_line, rest = piece
   loop {
     invariant file.parts('\n') == progress.lines + (unfinished_line + rest).parts('\n')
-    invariant progress.is_sound(rules) and not unfinished_line.has('\n')
 
     end = rest.find_or_end('\n')
     proof first_line_ends(unfinished_line, rest)
     proof a_bad_line_is_final(rules, file, progress.lines.size)
-    prove file.parts('\n')[..progress.lines.size + 1]
-      == progress.lines + [unfinished_line + rest[..end]]
     if unfinished_line.size + end > max_line_bytes { fail progress.unreadable(:line_too_long) }
     if end == rest.size { break }
     if unfinished_line.is_empty() {
@@ -291,16 +288,11 @@ fn read_levels(
 
   var end = cycle_end
   for at, is_read in is_watched {
-    invariant end <= line.size and at < cells.size and (end == line.size) == (cells.size == at + 1)
     invariant if end < line.size { line[end + 1..].parts(',') == cells[at + 1..] }
-    invariant every done in 0..at {
-      if is_watched[done] { level_at(line, done) == row[done] }
-    }
 
     if end == line.size { fail Problem.wrong_width(row.size + 1) }
     start = end + 1
     end = cell_end(line, start)
-    prove line[start..end] == cells[at + 1]
     if is_read {
       row[at] = level_of(line[start..end]) else fail Problem.bad_value(signals[at])
     }

@@ -27,7 +27,6 @@ proof fn lines_go_on(start: [u8], rest: [u8]) {
   if end < start.size {
     lines_go_on(start[end + 1..], rest)
     prove start + rest == start[..end] + ['\n'] + (start[end + 1..] + rest)
-    parts_join(start[..end], '\n', start[end + 1..] + rest)
   }
 }
 
@@ -36,7 +35,6 @@ proof fn good_lines_start_well(rules: [Rule], lines: [List<u8>], count: Int) {
   claim is_good_start(rules, filled(lines[..count]))
 
   prove lines == lines[..count] + lines[count..]
-  prove filled(lines) == filled(lines[..count]) + filled(lines[count..])
 }
 
 // No more bytes can make up for a line that's too long, or for a whole line that's wrong.
@@ -57,10 +55,7 @@ proof fn a_bad_line_is_final(rules: [Rule], start: [u8], at: Int) {
     }
   } by {
     lines_go_on(start, rest)
-    first_line_ends(lines[lines.size - 1], rest)
-    prove lines[at].size <= (start + rest).parts('\n')[at].size
     good_lines_start_well(rules, (start + rest).parts('\n'), at + 1)
-    prove at == lines.size - 1 or (start + rest).parts('\n')[..at + 1] == lines[..at + 1]
   }
 }
 
