@@ -28,6 +28,10 @@ table may(role: Role, action: Action) -> Bool {
   :member | _               => true
 }
 
+spec fn has_seat_for(state: State, user: Text, team: Text, action: Action) -> Bool {
+  state.seats.row((team, user)) is some(role) and (role is :owner or action is not :manage_members)
+}
+
 // A caller who has been let into one team, to do one thing.
 pub check Viewer { reader: Reader }
 
@@ -37,9 +41,7 @@ pub fn admit(state: State, caller: http.SignedIn<Text>, team: Str, action: Actio
     result.reader.owner == team and state.seats.has((team, caller.id))
   }
 
-  claim succeeds
-    == (state.seats.get((team, caller.id)) is some(held)
-      and (held is :owner or action is not :manage_members))
+  claim succeeds == has_seat_for(state, caller.id, team, action)
 
   // An outsider's refusal doesn't depend on anything that's stored.
   claim if not state.seats.has((team, caller.id)) {
@@ -69,6 +71,8 @@ pub fn admit_person_or_script(
 
   claim if api_keys.team_of(accounts, caller) == team {
     succeeds == (action is :see_rule_sets | :upload_traces | :see_traces)
+  } else {
+    succeeds == has_seat_for(state, caller.id, team, action)
   }
 
   claim if api_keys.team_of(accounts, caller) != team and not state.seats.has((team, caller.id)) {
