@@ -1,60 +1,12 @@
 #!/usr/bin/env python3
 """Runs the built server at its largest sizes, through a kill, and beside another team's flood."""
-import http.client
-import json
-import os
-import subprocess
-import time
+import sys
 from concurrent.futures import ThreadPoolExecutor
 
-PORT = int(os.environ["PORT"])
+sys.dont_write_bytecode = True
+from client import Team, call, send, start
+
 MAX_TRACE_BYTES = 1 << 30
-
-
-def start():
-    server = subprocess.Popen([os.environ["PROGRAM"]], stdout=subprocess.PIPE)
-    assert server.stdout.readline(), "the server didn't start"
-    return server
-
-
-def send(token, method, path, body=None, headers={}):
-    connection = http.client.HTTPConnection("127.0.0.1", PORT, timeout=120)
-    connection.request(method, path, body, {"authorization": f"Bearer {token}", **headers})
-    return connection.getresponse()
-
-
-def call(token, method, path, body=None):
-    sent = None if body is None else json.dumps(body)
-    response = send(token, method, path, sent, {"content-type": "application/json"})
-    text = response.read()
-    assert response.status < 300, (method, path, response.status, text)
-    return json.loads(text)
-
-
-class Team:
-    def __init__(self, name):
-        self.token = call("", "POST", "/join", {"name": name, "password": "a long password"})["token"]
-        self.path = "/teams/" + call(self.token, "POST", "/teams", {"name": name})["id"]
-
-    def save_rules(self, resets):
-        saved = call(self.token, "POST", f"{self.path}/rule-sets", {"name": "soc", "resets": resets})
-        return f"{self.path}/rule-sets/{saved['id']}"
-
-    def upload(self, rules, body, size):
-        response = send(self.token, "POST", f"{rules}/traces", body, {"content-length": str(size)})
-        assert response.status == 202, (response.status, response.read())
-        return f"{self.path}/traces/{json.load(response)['id']}"
-
-    def report(self, trace):
-        deadline = time.monotonic() + 300
-        while (report := call(self.token, "GET", trace))["verdict"] == "waiting":
-            assert time.monotonic() < deadline, "the trace was never checked"
-            time.sleep(0.02)
-        return report
-
-    def waiting(self):
-        traces = call(self.token, "GET", f"{self.path}/traces")["traces"]
-        return sum(trace["verdict"] == "waiting" for trace in traces)
 
 
 def violations(report):
