@@ -12,6 +12,7 @@ import server/http
 import server/jobs
 import server/private_rows { Private }
 import server/saved_state { Tx }
+import server/store
 import ./access
 import ./checker { Findings }
 import ./rule { Rule, rules_of }
@@ -56,7 +57,7 @@ pub fn add_workers(edit router: http.Router<Text>) {
 
 // Returns none if the trace has been deleted.
 fn check(job: jobs.Job<TraceKey>) -> Outcome? {
-  (trace, rule_set) = try access.inputs_of(database.state(), job)
+  (trace, rule_set) = try store.read_state(database.state(), state => access.inputs_of(state, job))
   check_file(rules_of(rule_set), trace.file) catch Unreadable(why) { :unreadable(why.message()) }
 }
 

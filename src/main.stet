@@ -11,6 +11,7 @@ import server/http
 import server/members
 import server/private_rows
 import server/saved_state
+import server/saved_state_disk
 import ./access
 import ./accounts
 import ./checks
@@ -56,7 +57,7 @@ fn main() {
   // Check the settings first, since opening the data may upgrade it, and that can't be undone.
   http_config.validate(host)
   files = attachments.Options { max_bytes_per_owner: max_bytes_per_team }
-  with saved_state.Store = database.open(saved_state.Options { files }) {
+  with saved_state.Store = saved_state_disk.open(database, saved_state.Options { files }) {
     cores.each(config.core_count(port), _ => {
       http.serve(
         host,

@@ -6,7 +6,7 @@ import server/access_test { Customer }
 import server/request_search
 import server/scenarios {
   Reply, TestClient, anonymous, as_user, becomes_true, consistently, day, kill, power_loss,
-  read_file_bytes, set_disk_fault, start, stored_rows, wait, write_file,
+  read_file_bytes, set_disk_fault, start, main_host, wait, write_file,
 }
 import server/two_worlds
 import ./slow_reads { SlowReads, long_check, small_file_bytes }
@@ -321,6 +321,14 @@ test "a file that can't be read to its end isn't clean, and its report says why"
   })
 }
 
+// Returns the path of the one trace that's on the server's disk.
+fn only_upload() -> Text {
+  paths = main_host().edit_disk(disk => disk.files.keys())
+  [path] = paths.filter(each => each.starts_with("data/blobs/") and not each.ends_with("-kit"))
+    else panic("the files are {paths}")
+  path
+}
+
 test "a trace that's damaged on the disk gets no verdict until it's restored" with scenarios {
   scenarios.run(main_with_slow_reads, () => {
     ann = sign_up("ann")
@@ -329,8 +337,7 @@ test "a trace that's damaged on the disk gets no verdict until it's restored" wi
     kill()
 
     // Either kind of damage would leave a clean trace.
-    blob = json.parse(stored_rows("traces")[0].value).at("row").at("file").at("blob")
-    path = "data/blobs/{blob.at("blob$").text()}"
+    path = only_upload()
     stored = read_file_bytes(path) else panic("the trace isn't at {path}")
     write_file(path, each(stored.replace("14,0", "14,1"), copy stored[..clean_trace.size]))
     start([])

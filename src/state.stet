@@ -1,5 +1,5 @@
-// The stored data, and the rules that it follows. Rows are kept in memory, and each change is
-// synced to a log on disk before its response is sent.
+// The stored data, and the rules that it follows. Each change is synced to a log on disk before its
+// response is sent.
 import server/api_keys
 import server/attachments
 import server/private_rows { Private }
@@ -69,10 +69,10 @@ pub type State {
     store.Table(),
 
   // These are by team and id. A trace gets an outcome, under its own key, once it's been checked.
-  pub rule_sets: store.Table<(Text, Text), Private<SavedRuleSet>> = store.Table(),
-  pub traces: store.Table<(Text, Text), Private<Trace>, store.InMemory, TraceIndexes> =
-    store.Table(),
-  pub outcomes: store.Table<(Text, Text), Private<Outcome>> = store.Table(),
+  // They're on disk, since one team's quotas allow gigabytes of them, and all teams share memory.
+  pub rule_sets: store.Table<(Text, Text), Private<SavedRuleSet>, store.OnDisk> = store.Table(),
+  pub traces: store.Table<(Text, Text), Private<Trace>, store.OnDisk, TraceIndexes> = store.Table(),
+  pub outcomes: store.Table<(Text, Text), Private<Outcome>, store.OnDisk> = store.Table(),
 }
 
 pub State is store.Tables
