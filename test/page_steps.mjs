@@ -154,6 +154,26 @@ async function aWaitingTraceIsFollowedThroughAnOutage() {
   assert.equal(tab.text("message"), "")
 }
 
+// Uploads traces as a script does, and returns their names, newest first.
+async function addTraces({ token, rules }, prefix, count) {
+  const names = Array.from({ length: count }, (_, i) => `${prefix}-${i}.csv`)
+  for (const name of names) await call(token, "POST", `${rules}/traces?name=${name}`)
+  return names.reverse()
+}
+
+async function aReportCanBeReadAfterAFloodOfLaterTraces() {
+  const member = await newMember("fay")
+  const uploader = await logIn("fay")
+  await upload(uploader, "mine.csv", cleanTrace)
+  await addTraces(member, "nightly", 50)
+
+  const tab = await logIn("fay")
+  await tab.click("Older")
+  await settle(tab)
+  await tab.click("Report")
+  assert.equal(tab.text("report-title"), "mine.csv: clean")
+}
+
 async function loggingInAndOut() {
   await signUp("ed")
   const refused = await logIn("ed", "the wrong password")
@@ -178,6 +198,7 @@ try {
   await aRefusedUploadIsShownAndCanBeTriedAgain()
   await loggingInAndOut()
   await aWaitingTraceIsFollowedThroughAnOutage()
+  await aReportCanBeReadAfterAFloodOfLaterTraces()
 } finally {
   server.kill("SIGKILL")
 }
