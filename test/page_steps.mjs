@@ -26,13 +26,14 @@ async function call(token, method, path, body) {
 
 const signUp = async name => (await call("", "POST", "/join", { name, password })).token
 
-// Signs someone up, with a team that has one rule set.
-async function newMember(name) {
-  const token = await signUp(name)
-  const team = `/teams/${(await call(token, "POST", "/teams", { name: "red" })).id}`
+// The team has one rule set.
+async function foundTeam(token, name) {
+  const team = `/teams/${(await call(token, "POST", "/teams", { name })).id}`
   const { id } = await call(token, "POST", `${team}/rule-sets`, { name: "soc", resets })
   return { token, team, rules: `${team}/rule-sets/${id}` }
 }
+
+const newMember = async name => foundTeam(await signUp(name), "red")
 
 async function logIn(name, typedPassword = password) {
   const tab = await Tab.open(origin)
@@ -47,6 +48,7 @@ async function upload(tab, name, contents) {
   await tab.click("Upload")
 }
 
+const traceNames = tab => tab.cells("traces").map(([name]) => name)
 const verdicts = tab => tab.cells("traces").map(([name, , verdict]) => `${name}: ${verdict}`)
 
 // Lets the page refresh itself until it stops.
@@ -174,6 +176,43 @@ async function aReportCanBeReadAfterAFloodOfLaterTraces() {
   assert.equal(tab.text("report-title"), "mine.csv: clean")
 }
 
+async function everyTraceIsListedOnceHoweverManyThereAre() {
+  const { token } = await newMember("gus")
+  for (const count of [0, 1, 50, 51, 100, 120]) {
+    const member = await foundTeam(token, `team ${count}`)
+    const names = await addTraces(member, "run", count)
+    const tab = await logIn("gus")
+    await tab.choose("Team", `team ${count}`)
+
+    // Traces that arrive meanwhile mustn't push others onto a page that has been passed.
+    const pages = [traceNames(tab)]
+    let late = []
+    while (tab.buttons("Older").length) {
+      late = [...await addTraces(member, `late-${pages.length}`, 3), ...late]
+      await tab.click("Older")
+      await settle(tab)
+      pages.push(traceNames(tab))
+    }
+
+    assert.deepEqual(pages.flat(), names)
+    for (let at = pages.length - 2; at >= 0; at--) {
+      await tab.click("Newer")
+      assert.deepEqual(traceNames(tab), at ? pages[at] : [...late, ...names].slice(0, 50))
+    }
+
+    assert.equal(tab.buttons("Newer").length, 0)
+
+    // From an older page, an upload or another team starts again at the newest.
+    if (count <= 50) continue
+    await tab.click("Older")
+    await upload(tab, "mine.csv", cleanTrace)
+    assert.equal(traceNames(tab)[0], "mine.csv")
+    await tab.click("Older")
+    await tab.choose("Team", "team 1")
+    assert.deepEqual([traceNames(tab), tab.buttons("Newer")], [["run-0.csv"], []])
+  }
+}
+
 async function loggingInAndOut() {
   await signUp("ed")
   const refused = await logIn("ed", "the wrong password")
@@ -198,6 +237,7 @@ try {
   await aRefusedUploadIsShownAndCanBeTriedAgain()
   await loggingInAndOut()
   await aWaitingTraceIsFollowedThroughAnOutage()
+  await everyTraceIsListedOnceHoweverManyThereAre()
   await aReportCanBeReadAfterAFloodOfLaterTraces()
 } finally {
   server.kill("SIGKILL")
