@@ -40,10 +40,12 @@
     <button id="sheet">Download violations</button>
   </section>
 
-  <h2>Latest traces</h2>
+  <h2>Traces</h2>
   <table>
     <thead><tr><th>Name</th><th>Uploaded</th><th>Verdict</th><th></th></tr></thead>
     <tbody id="traces"></tbody>
   </table>
+  <button id="newer" hidden>Newer</button>
+  <button id="older" hidden>Older</button>
 </main>
 </html>

@@ -7,6 +7,10 @@ const teamPath = () => `/teams/${element("team").value}`
 let token = null
 let nextRefresh = null
 
+// Where each page of traces starts, from the newest to the one that's wanted.
+let cursors = [""]
+const tracesPath = () => `${teamPath()}/traces?from=${encodeURIComponent(cursors.at(-1))}`
+
 async function send(method, path, body, type = "application/json") {
   const headers = {}
   if (token) headers.authorization = `Bearer ${token}`
@@ -68,18 +72,28 @@ async function showTeam() {
   const ruleSets = await getAll(`${team}/rule-sets`, "rule_sets")
   if (team !== teamPath()) return
   offer("rule-set", ruleSets)
+  await turnTo([""])
+}
+
+async function turnTo(wanted) {
+  cursors = wanted
   await showTraces()
 }
 
 async function showTraces() {
-  const team = teamPath()
-  const { traces } = await get(`${team}/traces`)
-  if (team !== teamPath()) return
+  const [team, path, shown] = [teamPath(), tracesPath(), cursors]
+  const { traces, next } = await get(path)
+  if (path !== tracesPath()) return
   element("traces").replaceChildren(...traces.map(trace => {
     const onclick = handler(() => showReport(`${team}/traces/${trace.id}`))
     const open = make("button", { onclick, disabled: trace.verdict === "waiting" }, "Report")
     return row(trace.name, new Date(trace.uploaded_at).toLocaleString(), trace.verdict, open)
   }))
+
+  element("newer").hidden = shown.length === 1
+  element("newer").onclick = handler(() => turnTo(shown.slice(0, -1)))
+  element("older").hidden = next === undefined
+  element("older").onclick = handler(() => turnTo([...shown, next]))
 
   clearTimeout(nextRefresh)
   if (traces.some(trace => trace.verdict === "waiting")) refreshSoon()
@@ -110,7 +124,7 @@ async function upload() {
     element("send").disabled = false
   }
   say(`Uploaded ${file.name}.`)
-  await showTraces()
+  await turnTo([""])
 }
 
 async function showReport(path) {
