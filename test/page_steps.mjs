@@ -213,6 +213,16 @@ async function everyTraceIsListedOnceHoweverManyThereAre() {
   }
 }
 
+async function oneTeamsTracesAreNeverShownUnderAnother() {
+  const red = await newMember("hal")
+  await addTraces(red, "red", 1)
+  await foundTeam(red.token, "blue")
+  const tab = await logIn("hal")
+  tab.isOffline = true
+  await tab.choose("Team", "blue")
+  assert.deepEqual(traceNames(tab), [])
+}
+
 async function loggingInAndOut() {
   await signUp("ed")
   const refused = await logIn("ed", "the wrong password")
@@ -238,6 +248,7 @@ try {
   await loggingInAndOut()
   await aWaitingTraceIsFollowedThroughAnOutage()
   await everyTraceIsListedOnceHoweverManyThereAre()
+  await oneTeamsTracesAreNeverShownUnderAnother()
   await aReportCanBeReadAfterAFloodOfLaterTraces()
 } finally {
   server.kill("SIGKILL")
