@@ -99,6 +99,7 @@ export class Tab {
   lastAuthorization = null
   isOffline = false
   editReply = null
+  beforeRequest = null  // This may hold a request back, or throw to lose it.
   #timers = new Map()
   #lastTimer = 0
   #isReloading = false
@@ -136,6 +137,7 @@ export class Tab {
 
   async #fetch(path, options = {}) {
     if (this.isOffline) throw new TypeError("Failed to fetch")
+    await this.beforeRequest?.(options.method)
     this.lastAuthorization = options.headers?.authorization
     const headers = { ...options.headers, "sec-fetch-site": "same-origin" }
     if (options.method === "POST") headers.origin = this.origin

@@ -35,11 +35,15 @@ async function foundTeam(token, name) {
 
 const newMember = async name => foundTeam(await signUp(name), "red")
 
-async function logIn(name, typedPassword = password) {
-  const tab = await Tab.open(origin)
+async function submitLogin(tab, name, typedPassword = password) {
   tab.field("Name").value = name
   tab.field("Password").value = typedPassword
   await tab.click("Log in")
+}
+
+async function logIn(name, typedPassword) {
+  const tab = await Tab.open(origin)
+  await submitLogin(tab, name, typedPassword)
   return tab
 }
 
@@ -223,6 +227,58 @@ async function oneTeamsTracesAreNeverShownUnderAnother() {
   assert.deepEqual(traceNames(tab), [])
 }
 
+// Calls `disturb` before just one of the reads that `step` makes, and does so for each in turn.
+async function disturbEachRead(prepare, step, disturb, check) {
+  for (let target = 1; ; target++) {
+    const tab = await prepare()
+    let reads = 0
+    tab.beforeRequest = method => method === "GET" && ++reads === target && disturb(tab)
+    await step(tab)
+    tab.beforeRequest = null
+    if (reads < target) return assert(reads > 0)
+    await check(tab)
+  }
+}
+
+async function whicheverReadIsLostOrLateThePageShowsTheChosenTeam() {
+  const red = await newMember("ida")
+  const teams = { red, blue: await foundTeam(red.token, "blue"), green: await foundTeam(red.token, "green") }
+  for (const [name, member] of Object.entries(teams)) await addTraces(member, name, 51)
+
+  async function checkShows(tab, name, from = "") {
+    await settle(tab)
+    const { token, team, rules } = teams[name]
+    const { traces } = await call(token, "GET", `${team}/traces?from=${encodeURIComponent(from)}`)
+    assert.deepEqual(verdicts(tab), traces.map(trace => `${trace.name}: ${trace.verdict}`))
+    assert.equal(`${team}/rule-sets/${tab.field("Rule set").value}`, rules)
+    assert.equal(tab.text("report-title"), undefined)
+    assert.notEqual(tab.text("message"), "Failed to fetch")
+  }
+
+  const lose = () => { throw new TypeError("Failed to fetch") }
+  const loggedIn = async () => { const tab = await logIn("ida"); await settle(tab); return tab }
+  const chooseBlue = tab => tab.choose("Team", "blue")
+  const uploadOne = tab => upload(tab, "red-mine.csv", cleanTrace)
+  const turnPage = tab => tab.click("Older")
+  const openReport = tab => tab.click("Report", tab.rows("traces")[0])
+
+  const { next } = await call(red.token, "GET", `${red.team}/traces`)
+  await disturbEachRead(loggedIn, turnPage, lose, tab => checkShows(tab, "red", next))
+  await disturbEachRead(loggedIn, uploadOne, lose, tab => checkShows(tab, "red"))
+  await disturbEachRead(() => Tab.open(origin), tab => submitLogin(tab, "ida"), lose,
+    tab => checkShows(tab, "red"))
+  await disturbEachRead(loggedIn, chooseBlue, lose, async tab => {
+    assert.deepEqual(traceNames(tab), [])
+    await checkShows(tab, "blue")
+  })
+
+  // The member goes on to a third team before the reply comes.
+  for (const step of [chooseBlue, uploadOne, turnPage, openReport]) {
+    await disturbEachRead(loggedIn, step, tab => tab.choose("Team", "green"),
+      tab => checkShows(tab, "green"))
+  }
+}
+
 async function loggingInAndOut() {
   await signUp("ed")
   const refused = await logIn("ed", "the wrong password")
@@ -248,6 +304,7 @@ try {
   await loggingInAndOut()
   await aWaitingTraceIsFollowedThroughAnOutage()
   await everyTraceIsListedOnceHoweverManyThereAre()
+  await whicheverReadIsLostOrLateThePageShowsTheChosenTeam()
   await oneTeamsTracesAreNeverShownUnderAnother()
   await aReportCanBeReadAfterAFloodOfLaterTraces()
 } finally {
