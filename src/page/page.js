@@ -6,6 +6,9 @@ const teamPath = () => `/teams/${element("team").value}`
 
 let token = null
 let nextRefresh = null
+let lastFailure = null
+let hasTeams = false
+let ruleSetsFor = null  // the path of the team whose rule sets are offered
 
 // Where each page of traces starts, from the newest to the one that's wanted.
 let cursors = [""]
@@ -55,29 +58,61 @@ async function logIn() {
   token = (await (await send("POST", "/login", JSON.stringify(login))).json()).token
   element("login").hidden = true
   element("work").hidden = false
-  const teams = await getAll("/teams", "teams")
-  offer("team", teams)
-  say(teams.length ? "" : "You aren't in a team yet.")
-  if (teams.length) await showTeam()
+  say("")
+  await refresh()
 }
 
 async function logOut() {
   try { await send("POST", "/logout") } finally { location.reload() }
 }
 
-async function showTeam() {
-  const team = teamPath()
-  element("report").hidden = true
-  offer("rule-set", [])
-  const ruleSets = await getAll(`${team}/rule-sets`, "rule_sets")
-  if (team !== teamPath()) return
-  offer("rule-set", ruleSets)
+// Nothing of the last team's may stay, in case the new one's doesn't arrive.
+async function changeTeam() {
+  for (const id of ["report", "newer", "older"]) element(id).hidden = true
+  for (const id of ["rule-set", "traces"]) element(id).replaceChildren()
+  ruleSetsFor = null
   await turnTo([""])
 }
 
 async function turnTo(wanted) {
   cursors = wanted
-  await showTraces()
+  await refresh()
+}
+
+// Loads all of the page's lists. It keeps trying through an outage, and takes its message back
+// afterward.
+async function refresh() {
+  try {
+    if (!hasTeams) await showTeams()
+    if (!element("team").value) return say("You aren't in a team yet.")
+    if (ruleSetsFor !== teamPath()) await showRuleSets()
+    await showTraces()
+    if (element("message").textContent === lastFailure) say("")
+  } catch (failure) {
+    lastFailure = failure.message
+    say(lastFailure)
+    refreshSoon()
+  }
+}
+
+function refreshSoon() {
+  clearTimeout(nextRefresh)
+  nextRefresh = setTimeout(refresh, 2000)
+}
+
+async function showTeams() {
+  offer("team", await getAll("/teams", "teams"))
+  hasTeams = true
+}
+
+async function showRuleSets() {
+  const team = teamPath()
+  const ruleSets = await getAll(`${team}/rule-sets`, "rule_sets")
+
+  // Offering them a second time would undo the member's choice.
+  if (team !== teamPath() || team === ruleSetsFor) return
+  offer("rule-set", ruleSets)
+  ruleSetsFor = team
 }
 
 async function showTraces() {
@@ -85,7 +120,7 @@ async function showTraces() {
   const { traces, next } = await get(path)
   if (path !== tracesPath()) return
   element("traces").replaceChildren(...traces.map(trace => {
-    const onclick = handler(() => showReport(`${team}/traces/${trace.id}`))
+    const onclick = handler(() => showReport(team, trace.id))
     const open = make("button", { onclick, disabled: trace.verdict === "waiting" }, "Report")
     return row(trace.name, new Date(trace.uploaded_at).toLocaleString(), trace.verdict, open)
   }))
@@ -95,22 +130,7 @@ async function showTraces() {
   element("older").hidden = next === undefined
   element("older").onclick = handler(() => turnTo([...shown, next]))
 
-  clearTimeout(nextRefresh)
   if (traces.some(trace => trace.verdict === "waiting")) refreshSoon()
-}
-
-// This keeps trying through an outage, and takes its message back afterward.
-function refreshSoon(lastFailure) {
-  clearTimeout(nextRefresh)
-  nextRefresh = setTimeout(async () => {
-    try {
-      await showTraces()
-      if (element("message").textContent === lastFailure) say("")
-    } catch (failure) {
-      say(failure.message)
-      refreshSoon(failure.message)
-    }
-  }, 2000)
 }
 
 async function upload() {
@@ -127,8 +147,10 @@ async function upload() {
   await turnTo([""])
 }
 
-async function showReport(path) {
+async function showReport(team, id) {
+  const path = `${team}/traces/${id}`
   const report = await get(path)
+  if (team !== teamPath()) return
   element("report-title").textContent = `${report.name}: ${report.verdict}`
   element("report-note").textContent =
     report.problem ?? `Cycles ${report.first_cycle} to ${report.last_cycle}`
@@ -148,5 +170,5 @@ async function download(path, traceName) {
 
 element("login").onsubmit = handler(logIn)
 element("logout").onclick = handler(logOut)
-element("team").onchange = handler(showTeam)
+element("team").onchange = handler(changeTeam)
 element("upload").onsubmit = handler(upload)
