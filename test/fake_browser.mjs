@@ -40,6 +40,7 @@ class Element {
   }
 
   replaceChildren(...children) {
+    if (this.find(each => each === this.#tab.focused).length) this.#tab.focused = null
     this.children = []
     this.#value = ""
     this.append(...children)
@@ -51,6 +52,7 @@ class Element {
     this.#tab.downloads.push({ name: this.download, file: this.#tab.blobs.get(this.href) })
   }
 
+  focus() { this.#tab.focused = this }
   scrollIntoView() {}
 
   // Everything inside this element that passes the test, and isn't in one that `skips` passes.
@@ -96,6 +98,7 @@ function only(found, what) {
 export class Tab {
   downloads = []
   blobs = new Map()
+  focused = null
   lastAuthorization = null
   isOffline = false
   editReply = null
@@ -116,8 +119,10 @@ export class Tab {
     this.root = parse(this, await (await this.#fetch("/")).text())
     const { src } = only(this.root.shown("script"), "script")
     const script = await (await this.#fetch(src)).text()
+    const tab = this
     vm.runInNewContext(`"use strict"; ${script}`, {
       document: {
+        get activeElement() { return tab.focused ?? tab.root },
         getElementById: id => this.root.find(each => each.id === id)[0] ?? null,
         createElement: tag => new Element(this, tag),
       },

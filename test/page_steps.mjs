@@ -279,6 +279,20 @@ async function whicheverReadIsLostOrLateThePageShowsTheChosenTeam() {
   }
 }
 
+async function aRefreshLeavesTheKeyboardWhereItWas() {
+  const member = await newMember("jo")
+  await addTraces(member, "run", 2)
+  const tab = await logIn("jo")
+  await settle(tab)
+
+  // The page keeps refreshing while this trace looks slow.
+  tab.editReply = text => text.replace('"clean"', '"waiting"')
+  await upload(tab, "long.csv", cleanTrace)
+  tab.buttons("Report")[2].focus()
+  assert(await tab.runTimers())
+  assert(tab.focused === tab.buttons("Report")[2], "the focus was lost")
+}
+
 async function loggingInAndOut() {
   await signUp("ed")
   const refused = await logIn("ed", "the wrong password")
@@ -306,6 +320,7 @@ try {
   await everyTraceIsListedOnceHoweverManyThereAre()
   await whicheverReadIsLostOrLateThePageShowsTheChosenTeam()
   await oneTeamsTracesAreNeverShownUnderAnother()
+  await aRefreshLeavesTheKeyboardWhereItWas()
   await aReportCanBeReadAfterAFloodOfLaterTraces()
 } finally {
   server.kill("SIGKILL")
