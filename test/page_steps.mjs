@@ -288,9 +288,15 @@ async function aRefreshLeavesTheKeyboardWhereItWas() {
   // The page keeps refreshing while this trace looks slow.
   tab.editReply = text => text.replace('"clean"', '"waiting"')
   await upload(tab, "long.csv", cleanTrace)
-  tab.buttons("Report")[2].focus()
-  assert(await tab.runTimers())
-  assert(tab.focused === tab.buttons("Report")[2], "the focus was lost")
+  const controls = () => tab.root.shown("button", "input", "select").filter(each => !each.disabled)
+  const describe = control => control?.closest("tr")?.children[0].textContent ?? control?.id
+  for (const wanted of controls().map(describe)) {
+    controls().find(each => describe(each) === wanted).focus()
+    await addTraces(member, `during-${wanted}`, 1)  // Each row moves down.
+    assert(await tab.runTimers())
+    assert(controls().includes(tab.focused), `${wanted} lost the focus`)
+    assert.equal(describe(tab.focused), wanted)
+  }
 }
 
 async function loggingInAndOut() {
