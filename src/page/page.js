@@ -119,11 +119,16 @@ async function showTraces() {
   const [team, path, shown] = [teamPath(), tracesPath(), cursors]
   const { traces, next } = await get(path)
   if (path !== tracesPath()) return
+  const focused = document.activeElement
   element("traces").replaceChildren(...traces.map(trace => {
     const onclick = handler(() => showReport(team, trace.id))
-    const open = make("button", { onclick, disabled: trace.verdict === "waiting" }, "Report")
+    const disabled = trace.verdict === "waiting"
+    const open = make("button", { id: `open-${trace.id}`, onclick, disabled }, "Report")
     return row(trace.name, new Date(trace.uploaded_at).toLocaleString(), trace.verdict, open)
   }))
+
+  // A button that had the focus has just been replaced.
+  if (document.activeElement !== focused) element(focused.id)?.focus({ preventScroll: true })
 
   element("newer").hidden = shown.length === 1
   element("newer").onclick = handler(() => turnTo(shown.slice(0, -1)))
