@@ -31,6 +31,10 @@ test "padding, blank lines, CR LF, a byte-order mark and quoted names are accept
   expect findings_of(file).is_clean() and findings_of(file).last_cycle == 2
 }
 
+test "spaces around a quoted name are ignored too" {
+  expect problem_in(`"cycle", "rst_n", "tx"` + "\n0, 0, 0") == "none"
+}
+
 test "a last line with no ending is checked too" {
   expect findings_of("cycle,rst_n,tx\n0,0,0\n1,1,0").first_violations == [1, none, none]
 }
