@@ -35,6 +35,49 @@ test "spaces around a quoted name are ignored too" {
   expect problem_in(`"cycle", "rst_n", "tx"` + "\n0, 0, 0") == "none"
 }
 
+type Padding = bare | space | tab | both
+type Letter = plain | space | comma | quote | accent
+data HeaderCell { before: Padding, is_quoted: Bool, after: Padding }
+
+table padding_for(padding: Padding) -> Str {
+  :bare  => ""
+  :space => " "
+  :tab   => "\t"
+  :both  => "  \t "
+}
+
+table text_for(letter: Letter) -> Str {
+  :plain  => "a"
+  :space  => " "
+  :comma  => ","
+  :quote  => "\""
+  :accent => "é"
+}
+
+// Writes a name as README.md allows, with no help from the CSV library.
+fn HeaderCell.with_name(self, name: Str) -> Text {
+  needs_quotes = name.contains(",") or name.contains("\"")
+  quoted = "\"" + name.replace("\"", "\"\"") + "\""
+  written: Text = if @is_quoted or needs_quotes { quoted } else { name }
+  "{padding_for(@before)}{written}{padding_for(@after)}"
+}
+
+test "a header gives the names that were written, however each is quoted and padded" (
+  has_mark: Bool,
+  first: HeaderCell,
+  rest: List<(HeaderCell, List<Letter>)>,
+) {
+  mark = if has_mark { "\u{feff}" } else { "" }
+  var header = "{mark}{first.with_name("cycle")}", names = List<Text>()
+  for (cell, letters) in rest {
+    name = letters.map(letter => text_for(letter)).join("")
+    header.add(",{cell.with_name(name)}")
+    names.push(name.trim())
+  }
+
+  expect signals_in(header) == names
+}
+
 test "a last line with no ending is checked too" {
   expect findings_of("cycle,rst_n,tx\n0,0,0\n1,1,0").first_violations == [1, none, none]
 }
