@@ -200,7 +200,8 @@ fn signals_in(header: [u8]) -> List<Text> {
   claim if succeeds { result == signals_of(header) }
 
   text = header.utf8() else fail Problem.bad_header
-  rows = csv.rows(text, ',') catch _ { fail Problem.bad_header }
+  unpadded = csv.repair(text, ',', csv.Leniency { trim_around_quotes: true })
+  rows = csv.rows(unpadded, ',') catch _ { fail Problem.bad_header }
   [names] = rows else fail Problem.bad_header
   if names.first()?.trim() != "cycle" { fail Problem.bad_header }
   names[1..].map(name => copy name.trim())

@@ -52,14 +52,21 @@ pub spec fn is_row(rules: [Rule], signals: [Text], row: [u8], cycle: Int) -> Boo
 // A header is one record of CSV, whose first cell is "cycle". The rest name the signals.
 pub spec fn is_header(line: [u8]) -> Bool {
   is_utf8(line)
-    and csv.is_table(csv.without_bom(line, true), ',', system.no_limit)
+    and csv.is_table(as_strict_csv(line), ',', system.no_limit)
     and records_in(line).size == 1
     and records_in(line)[0].size > 0
     and records_in(line)[0][0].trim() == "cycle"
 }
 
-pub spec fn records_in(line: [u8]) -> [List<List<u8>>] {
-  csv.table_of(csv.without_bom(line, true), ',')
+pub spec fn records_in(line: [u8]) -> [List<List<u8>>] { csv.table_of(as_strict_csv(line), ',') }
+
+// Drops a byte-order mark, and the spaces around quoted cells. The reader calls `csv.repair` too,
+// so what that does is only tested.
+pub spec fn as_strict_csv(line: [u8]) -> [u8] {
+  opaque
+  if line.size > Size.max_items() { return [] }  // Code can't be given more.
+  leniency = csv.Leniency { trim_around_quotes: true }
+  csv.without_bom(csv.repair(line.utf8() else "", ',', leniency), true)
 }
 
 pub spec fn signals_of(header: [u8]) -> [Text] {
