@@ -78,15 +78,34 @@ def a_flood_does_not_stall_an_urgent_trace(flooder, other):
     assert all(flooder.report(trace)["verdict"] == "violated" for trace in flood)
 
 
+# A cycle takes long to check against these.
+DENSE_LINES = [f"r{i}" for i in range(70)]
+DENSE_RULES = [{"signal": line, "active": "high", "min_hold": 1, "after": DENSE_LINES[:i],
+                "quiet": [{"signal": output, "level": "high"} for output in DENSE_LINES[:34]]}
+               for i, line in enumerate(DENSE_LINES)]
+
+
+def dense_trace(cycles):
+    header = f"cycle,{','.join(DENSE_LINES)}\n".encode()
+    return header + b"".join(b"%d%s\n" % (cycle, b",1" * 70) for cycle in range(cycles))
+
+
+def deleted_traces_give_up_their_workers(team, other):
+    """The other team's check is half as long as the deleted ones, and serves as a clock."""
+    rules, file, half = team.save_rules(DENSE_RULES), dense_trace(400_000), dense_trace(200_000)
+    mistakes = [team.upload(rules, file, len(file)) for _ in range(2)]
+    clock = other.upload(other.save_rules(DENSE_RULES), half, len(half))
+    for trace in mistakes:
+        assert send(team.token, "DELETE", trace).status == 204
+
+    check_an_urgent_trace(team)
+    assert other.waiting() == 1, "the urgent trace waited for checks of deleted ones"
+    assert other.report(clock)["verdict"] == "violated"
+
+
 def long_checks_do_not_stall_an_urgent_trace(flooder, other):
     """Each of the flood's checks computes for many seconds. They're left running."""
-    lines = [f"r{i}" for i in range(70)]
-    quiet = [{"signal": line, "level": "high"} for line in lines[:34]]
-    rules = flooder.save_rules([
-        {"signal": line, "active": "high", "min_hold": 1, "after": lines[:i], "quiet": quiet}
-        for i, line in enumerate(lines)])
-    file = f"cycle,{','.join(lines)}\n".encode()
-    file += b"".join(b"%d%s\n" % (cycle, b",1" * 70) for cycle in range(400_000))
+    rules, file = flooder.save_rules(DENSE_RULES), dense_trace(400_000)
     with ThreadPoolExecutor(12) as senders:
         list(senders.map(lambda _: flooder.upload(rules, file, len(file)), range(12)))
 
@@ -101,6 +120,7 @@ def main():
         the_largest_rule_set_is_checked(red)
         the_widest_trace_is_checked(red)
         a_flood_does_not_stall_an_urgent_trace(red, blue)
+        deleted_traces_give_up_their_workers(red, blue)
 
         # The largest trace is accepted, and its check is cut short by a kill.
         rules = red.save_rules(LONG_RULES)
