@@ -484,6 +484,26 @@ test "when floods do fill the workers, another team waits for one check, and not
   })
 }
 
+test "whenever long traces are deleted, their team's next one waits for one read at most"
+    with scenarios {
+  scenarios.run(main_with_slow_reads, () => {
+    ann = sign_up("ann")
+    team = found_team(ann)
+    rules = add_rules(ann, team)
+
+    // Two of these are being read, a piece at a time, and the third hasn't begun.
+    long_trace = clean_trace + "\n".repeat(1 << 20)
+    mistakes = List.filled_by(3, _ => add_trace(ann, rules, long_trace))
+    wait(each(0s, 1s, long_check, 2 * long_check + 1s))
+    expect count_waiting(ann, team) == 3
+    for trace in mistakes { expect ann.delete(trace).status() == 204 }
+
+    urgent = add_trace(ann, rules)
+    expect becomes_true(long_check + 1s, () => is_checked(ann, urgent))
+    expect ann.get("{team}/traces").int_at("traces.size") == 1
+  })
+}
+
 fn make_key(person: TestClient, team: Str) -> Reply {
   person.post("{team}/keys", "label={person.name}&password={person.name}+password", :form)
 }

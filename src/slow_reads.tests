@@ -1,5 +1,5 @@
-// In a scene, computing takes no time. So to make a check long, this disk takes a while to read any
-// file that's larger than `small_file_bytes`.
+// In a scene, computing takes no time. So to make a check long, this disk takes a while to read each
+// piece of any file that's larger than `small_file_bytes`.
 import system { Disk, OpenFile }
 import tasks
 
@@ -10,7 +10,7 @@ pub data SlowReads {}
 
 pub SlowReads is Disk {
   fn read_at_yielding(self, file: OpenFile, at: Int, edit into: [u8]) -> Disk.read_at_yielding {
-    if at == 0 and into.size > small_file_bytes { _ = tasks.sleep(long_check) }
+    if into.size > small_file_bytes { _ = tasks.sleep(long_check) }
     match Disk.read_at_yielding(file, at, edit into) {
       :ok(n) => :ok(n)
       :failed(e) => :failed(e)
