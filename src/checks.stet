@@ -30,6 +30,8 @@ const batch_bytes = 4 << 20
 pub data TraceKey { team: Text, id: Text }
 pub TraceKey is Json { is_saved = true }
 
+fn TraceKey.is_in(self, state: State) -> Bool { state.traces.has((@team, @id)) }
+
 data Checks {}
 
 Checks is jobs.Queue {
@@ -58,14 +60,27 @@ pub fn add_workers(edit router: http.Router<Text>) {
 // Returns none if the trace has been deleted.
 fn check(job: jobs.Job<TraceKey>) -> Outcome? {
   (trace, rule_set) = try store.read_state(database.state(), state => access.inputs_of(state, job))
-  check_file(rules_of(rule_set), trace.file) catch Unreadable(why) { :unreadable(why.message()) }
+  check_file(job.value, rules_of(rule_set), trace.file) catch e {
+    match e {
+      Unreadable(why) => :unreadable(why.message())
+      Deleted(_) => return none
+      error.Error(failure) => fail failure
+    }
+  }
 }
+
+type Deleted {}
 
 // server/attachments can only send a file to a client, so this reads it through server/blobs, which
 // stores it.
-fn check_file(take rules: List<Rule>, file: attachments.File) -> Outcome {
+fn check_file(key: TraceKey, take rules: List<Rule>, file: attachments.File) -> Outcome {
   var reading = Reading { reader: Reader(rules) }
-  blobs.read(database.upload_folder(), file.blob, 0, file.blob.size, chunk => reading.add(chunk))
+  blobs.read(database.upload_folder(), file.blob, 0, file.blob.size, chunk => {
+    // A check can take minutes, and the team's next trace may be waiting for this worker.
+    if not store.read_state(database.state(), state => key.is_in(state)) { fail Deleted {} }
+    reading.add(chunk)
+  })
+
   :checked(reading.finish())
 }
 
@@ -101,7 +116,7 @@ fn on_helper_thread<T: Copy + Owned>(
 
 fn save(edit state: State, edit _tx: Tx, key: TraceKey, outcome: Outcome?) {
   found = outcome else return
-  if state.traces.has((key.team, key.id)) {
+  if key.is_in(state) {
     state.outcomes.insert((key.team, key.id), Private(key.team, found))
   }
 }

@@ -1,5 +1,5 @@
-// In a scene, computing takes no time. So to make a check long, this disk takes a while to read each
-// piece of any file that's larger than `small_file_bytes`.
+// In a scene, computing takes no time. So to make a check long, this disk takes a while to read
+// each piece of any file that's larger than `small_file_bytes`.
 import system { Disk, OpenFile }
 import tasks
 
