@@ -205,6 +205,14 @@ test "a mistake in a rule set is refused, so that no rule is silently dropped" w
   })
 }
 
+test "a signal's name that no header could have is refused" with scenarios {
+  with_server(() => {
+    ann = sign_up("ann")
+    refused = save_rules(ann, found_team(ann), soc_resets.replace("tx", "tx "))
+    expect refused.status() == 400 and refused.text_at("error") == "bad_rule_set"
+  })
+}
+
 test "an upload is kept through a power loss, and holds on to its rule set" with scenarios {
   with_server(() => {
     ann = sign_up("ann")
