@@ -1,5 +1,5 @@
 import ./rule { rules_of }
-import ./rule_set { Output, Reset, RuleSet }
+import ./rule_set { Output, Reset, RuleSet, SignalName }
 
 // Its rules are the hold, the deassertion and the quiet output, in that order.
 fn reader() -> Reader {
@@ -76,6 +76,19 @@ test "a header gives the names that were written, however each is quoted and pad
   }
 
   expect signals_in(header) == names
+}
+
+test "any rule set that's accepted has a trace that can be read" (
+  line: SignalName,
+  output: SignalName,
+) {
+  reset = Reset { signal: line, active: :high, min_hold: 1, quiet: [Output { signal: output }] }
+  rule_set = RuleSet.of([reset]) catch _ { return }
+  cell = HeaderCell { before: :bare, is_quoted: true, after: :bare }
+  names = Set.of([line, output]).keys()
+  header = names.map(name => cell.with_name(name)).join(",")
+  file = "cycle,{header}\n0{",0".repeat(names.size)}"
+  expect Reader(rules_of(rule_set)).after(file).finish().last_cycle == 0
 }
 
 test "a last line with no ending is checked too" {
