@@ -28,6 +28,7 @@ pub type Refusal =
   | no_resets
   | too_many_resets
   | too_many_rules
+  | bad_name(Text)
   | listed_twice(Text)
   | unknown_reset(Text)
   | order_loop(List<SignalName>)  // the lines that are in a loop, or that wait for one
@@ -37,6 +38,8 @@ pub fn Refusal.message(self) -> Text {
     :no_resets => "a rule set needs at least one reset line"
     :too_many_resets => "a rule set may have at most {max_resets} reset lines"
     :too_many_rules => "a rule set may have at most {max_rules} rules"
+    :bad_name(name) =>
+      "{json.quote(name)} can't be a column's name, which is one line with no spaces around it"
     :listed_twice(name) => "{name} is listed twice"
     :unknown_reset(name) => "{name} is named in an order, but isn't one of the reset lines"
     :order_loop(names) =>
@@ -65,6 +68,15 @@ spec fn is_distinct(names: [SignalName]) -> Bool {
 
 spec fn fits(resets: [Reset]) -> Bool {
   1 <= resets.size <= 256 and resets.sum(reset => 2 + reset.after.size + reset.quiet.size) <= 5_000
+}
+
+// A header is one line, and the spaces around its names are dropped.
+spec fn can_be_column(name: SignalName) -> Bool { name.trim() == name and not name.has('\n') }
+
+spec fn can_be_columns(resets: [Reset]) -> Bool {
+  every reset in resets {
+    can_be_column(reset.signal) and every output in reset.quiet { can_be_column(output.signal) }
+  }
 }
 
 // Nothing is listed twice, and an order names only the rule set's own lines.
@@ -104,11 +116,13 @@ pub proof fn a_ring_is_a_loop(resets: [Reset], ring: List<Reset>) {
 }
 
 pub fn RuleSet.of(resets: [Reset]) -> RuleSet {
-  claim succeeds == (fits(resets) and is_well_named(resets) and not has_loop(resets))
+  claim succeeds
+    == (fits(resets) and can_be_columns(resets) and is_well_named(resets) and not has_loop(resets))
   claim if succeeds { result.resets == resets }
   claim if fails Refusal.order_loop(_) { has_loop(resets) }
 
   check_size(resets)
+  check_spellings(resets)
   check_names(resets)
   stuck = never_released(resets)
   if not stuck.is_empty() { fail Refusal.order_loop(stuck.map(reset => reset.signal)) }
@@ -120,6 +134,21 @@ fn check_size(resets: [Reset]) {
   if resets.size > max_resets { fail Refusal.too_many_resets }
   rule_count = resets.sum(reset => 2 + reset.after.size + reset.quiet.size)
   if rule_count > max_rules { fail Refusal.too_many_rules }
+}
+
+fn check_spellings(resets: [Reset]) {
+  claim succeeds == can_be_columns(resets)
+
+  for reset in resets {
+    check_spelling(reset.signal)
+    for output in reset.quiet { check_spelling(output.signal) }
+  }
+}
+
+fn check_spelling(name: SignalName) {
+  claim succeeds == can_be_column(name)
+
+  if name.trim() != name or name.has('\n') { fail Refusal.bad_name(name) }
 }
 
 fn check_names(resets: [Reset]) {

@@ -15,6 +15,13 @@ test "a diamond isn't a loop, in whatever order its lines are listed" {
   expect RuleSet.of(resets).resets == resets
 }
 
+test "a name can have any text that a header's cell can" {
+  good: SignalName = each("a b", "bus[3,0]", `\u0."q"`, "cycle", "é")
+  expect RuleSet.of([line(good)]).resets == [line(good)]
+  bad: SignalName = each(" a", "a\r", "a\nb")
+  expect RuleSet.of([line(bad)]) fails :bad_name(_)
+}
+
 type Node = Int where 0 <= it < 5
 
 test "an order is refused just if some line can be reached from itself" (
