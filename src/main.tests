@@ -381,6 +381,19 @@ test "the spreadsheet lists the violations, earliest first" with scenarios {
   })
 }
 
+// Excel shows a longer number as 1.23457E+11, and keeps only 15 of its digits.
+test "a cycle of over 11 digits is marked as text, so that a spreadsheet doesn't round it"
+    with scenarios {
+  with_server(() => {
+    ann = sign_up("ann")
+    rules = add_rules(ann, found_team(ann), `[{"signal": "rst", "active": "high", "min_hold": 1}]`)
+    for cell in ["0", "99999999999", "'100000000000", "'9007199254740991"] {
+      sheet = sheet_for(ann, add_trace(ann, rules, "cycle,rst\n{cell.trim_prefix("'")},1"))
+      expect sheet.body.lines()[1].cut(',').0 == cell
+    }
+  })
+}
+
 test "a signal's name can't run as a formula in the spreadsheet" with scenarios {
   with_server(() => {
     ann = sign_up("ann")
