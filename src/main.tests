@@ -387,8 +387,9 @@ test "a cycle of over 11 digits is marked as text, so that a spreadsheet doesn't
   with_server(() => {
     ann = sign_up("ann")
     rules = add_rules(ann, found_team(ann), `[{"signal": "rst", "active": "high", "min_hold": 1}]`)
-    for cell in ["0", "99999999999", "'100000000000", "'9007199254740991"] {
-      sheet = sheet_for(ann, add_trace(ann, rules, "cycle,rst\n{cell.trim_prefix("'")},1"))
+    for cell in ["0", "99999999999", `"'100000000000"`, `"'9007199254740991"`] {
+      cycle = cell.replace(`"`, "").replace("'", "")
+      sheet = sheet_for(ann, add_trace(ann, rules, "cycle,rst\n{cycle},1"))
       expect sheet.body.lines()[1].cut(',').0 == cell
     }
   })

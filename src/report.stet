@@ -96,7 +96,8 @@ fn violations(results: [RuleResult]) -> List<(Int, RuleResult)> {
 }
 
 pub fn violations_sheet(results: [RuleResult]) -> csv.Writer {
-  var sheet = csv.Writer.for_people(',', [:general, :words, :words, :words, :words])
+  // In a :general column, a spreadsheet would round a cycle of over 11 digits.
+  var sheet = csv.Writer.for_people(',', [:words, :words, :words, :words, :words])
   sheet.write_row(["first_violation", "kind", "reset", "other_signal", "rule"])
   for (cycle, each) in violations(results) {
     sheet.write_row(["{cycle}", each.kind.name, each.reset, each.other_signal else "", each.rule])
