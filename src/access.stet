@@ -127,6 +127,8 @@ pub fn Viewer.read<T: Copy + Owned>(self, stored: Private<T>?) -> T {
 // A worker gets just the trace that its job names, and that trace's rule set. Only the queue can
 // make a Job. Returns none if the trace has been deleted.
 pub fn inputs_of(state: State, job: jobs.Job<TraceKey>) -> (Trace, RuleSet)? {
+  claim before private_rows.read_as(team) { team == job.value.team }
+
   viewer = Viewer { reader: private_rows.read_as(job.value.team) }
   trace = viewer.read(try state.traces.get(viewer.key(job.value.id)))
   (trace, viewer.read(state.rule_sets.get(viewer.key(trace.rule_set))).rule_set)
