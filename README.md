@@ -106,11 +106,13 @@ only tested:
 - Fetching the trace's own rule set and file, passing the file's bytes to the reader, and saving the
   findings under that trace. A file that's damaged on the disk gets no verdict.
 - Reading a rule set from JSON, and writing a report as JSON or as a spreadsheet.
+- Dropping the spaces around a header's quoted cells.
 - The sentence that describes each rule, and the one that says why a file is unreadable.
 
 Also proved:
-- A rule set is accepted exactly when it's within the limits, lists nothing twice, orders only its
-  own lines and has no loop. One that's refused for a loop has one.
+- A rule set is accepted exactly when it's within the limits, has only names that a header could
+  have, lists nothing twice, orders only its own lines and has no loop. One that's refused for a
+  loop has one.
 - A team's rule sets, traces and reports can be opened only for one of its members or keys, or for
   the job that checks its trace. The check of access gives an outsider the same 404 whatever is
   stored, passes only an owner for managing members, and passes a key only for reading and
@@ -124,13 +126,16 @@ set outlasts its traces, and the quotas on teams, members, rule sets and traces 
 
 Also only tested:
 - An accepted trace gets its report, through crashes, power losses and a failing disk.
-- One team's flood, of short checks or long ones, doesn't stall another team's trace.
+- One team's flood, of short checks or long ones, doesn't stall another team's trace. Nor do
+  its rule sets, traces and reports use up the server's memory, which test/memory.py tries.
+- Deleting a trace frees its worker.
 - No route lets one team change another's data, and no reply tells an outsider that a team has saved
   or checked anything. How long a reply takes isn't compared.
 - The largest rule set, the widest trace and a 1 GiB trace work, which test/largest.py runs through
   the built server.
-- The page logs in, uploads, follows a check, shows its report and downloads the spreadsheet.
-  test/page.sh runs its script against the built server, in a small stand-in for a browser. That
-  needs Node.js 20 or later as the command `nodejs`, and is skipped without it.
+- The page logs in, uploads, follows a check, reaches every trace, shows its report and downloads the
+  spreadsheet. After a lost or late reply, its lists come right by themselves. test/page.sh runs its
+  script against the built server, in a small stand-in for a browser. That needs Node.js 20 or later
+  as the command `nodejs`, and is skipped without it.
 
 Not tested: how the page looks, or anything else that takes a real browser.
