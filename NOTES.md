@@ -1,25 +1,7 @@
 # Notes
 
 ## Open questions
-- **Should anyone who can reach the server be able to sign up and found teams?** They can, and turns
-  and quotas are by team. So one person with seven teams can hold all the workers, and another
-  team's trace then waits for a check to end, or for several if more teams flood. The longest check
-  takes 6 to 8 minutes. One person's 100 teams may also store 10 TiB, and a full disk refuses
-  everyone's uploads. The alternative is that an operator approves each team.
-- **Which file format is a trace in?** The spec doesn't say. It's CSV, with a row for each cycle. A
-  VCD or FSDB dump has to be sampled on its clock first.
-- **May two ordered lines deassert in the same cycle?** Taken as no: "after" means a later cycle.
-- **What does an `x` or a `z` mean?** It's neither asserted nor released, and it's never quiet. So
-  the outputs have to be quiet while their reset line is unknown, even at the start of a run. And a
-  line that starts as `x` and then settles at released fails its hold there, even if it's properly
-  reset later. The alternative is to ignore each line until its first known value.
-- **Is there any grace for an output as reset begins?** None. It has to be quiet from the first cycle
-  in which its line is asserted, which a block with a synchronous reset may miss by one cycle.
-- **If a line is reset again, do the lines that come after it have to be reset too?** Taken as no.
-  The order is checked only where the later line leaves reset, so a trace in which the core runs on
-  through a second power-on reset is clean.
-- **Should a team be told when its trace's file is damaged on the disk?** It isn't. The trace stays
-  `waiting` until an operator restores the file, and only the log says why.
+None.
 
 ## Rules that must always hold
 1. The violation that I'm shown for a rule is the earliest: the rule fails at that cycle, and at no
@@ -30,8 +12,23 @@
 5. A trace that was accepted gets its report, even if the server crashes first.
 6. Another team's flood of traces doesn't stall my team's one.
 7. Nobody outside my team can see or change our rule sets, traces or reports.
+8. An output that goes quiet in exactly its grace passes, and one that takes a cycle longer fails at
+   that cycle.
+9. A saved report keeps its findings, even if the rules have changed their meaning since. A rule set
+   that was saved without a grace has a grace of 0.
 
 ## Other rules
+- Traces are CSV for now. A VCD or FSDB dump has to be sampled on its clock first.
+- An `x` or a `z` is neither asserted nor released, and it's never quiet.
+- A line's start-up is the cycles before it's first asserted or released. Its outputs aren't checked
+  then, and coming out of start-up isn't leaving reset. Those cycles don't count as held or released.
+- An output isn't checked in the first `grace` cycles of each unbroken stretch, after start-up, in
+  which its line isn't released. So an unknown value within a reset starts no new grace, and one
+  just before a reset, after start-up, uses some of it up.
+- `grace` is a whole number that's less than its line's `min_hold`, or the rule set is refused with
+  400. A rule set is shown with each grace, and a rule's sentence gives one that's above 0.
+- Two ordered lines that deassert in the same cycle fail.
+- A later line may keep running while its earlier line is reset again.
 - A rule set can't be edited, so that old reports keep their meaning. Save a new one instead. It
   can't be deleted while a trace uses it.
 - `min_hold` is at least 1. Cycle numbers go from 0 to 2^53 - 1.
@@ -44,7 +41,10 @@
   team's urgent trace does wait behind that same team's backlog. Deleting a trace stops its check.
 - In the spreadsheet, a cycle of over 11 digits has a `'` before it, so that it isn't rounded.
 - A check that fails because of the machine is tried again, and its trace stays `waiting`. That
-  includes a file that has been damaged on the disk, until it's restored.
+  includes a file that's damaged or missing on the disk, until it's restored. From the first failed
+  try until it's checked, the trace has a `problem`, which the page shows and which names no path.
+- Anyone who can reach the server may sign up and found teams, since it runs on a company's own
+  network.
 - An invitation works once, for a week. It ends if its maker stops being an owner.
 - A key is revoked when the member who made it leaves the team.
 - A team always has an owner. Teams and accounts can't be deleted.

@@ -38,6 +38,9 @@ api $TRACE/violations.csv
 
 A member can also log in at http://127.0.0.1:8080 in a browser, to upload traces and read reports.
 
+Run it on your company's own network, since anyone who can reach it may sign up and found teams.
+Teams take turns on the workers, but enough teams flooding at once can delay another's trace.
+
 ## Traces
 
 A trace is CSV, with a row for every cycle. The first column is `cycle`, which starts at any number
