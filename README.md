@@ -53,16 +53,17 @@ A trace's `verdict` is `waiting`, `clean`, `violated`, or `unreadable` with a `p
 
 ## Rules
 
-A line is *asserted* at its `active` level and *released* at the opposite one. It *leaves reset* at
-a cycle where it stops being asserted or becomes released. Each line has the first two rules below,
-and one more for each entry in its `after` and its `quiet`.
+A line is *asserted* at its `active` level and *released* at the opposite one. Its *start-up* is the
+cycles at the beginning of the trace before it's first either of those. It *leaves reset* at a cycle
+where it stops being asserted or becomes released, but not by coming out of start-up. Each line has
+the first two rules below, and one more for each entry in its `after` and its `quiet`.
 
 | Kind | It fails at |
 |-|-|
 | `hold` | A cycle where the line leaves reset, unless it was asserted for all of the `min_hold` cycles just before. The last cycle, if it's never asserted |
 | `deassert` | The last cycle, if the line isn't released then |
 | `order` | A cycle where the line leaves reset, unless the earlier line has been asserted before, and is released in both that cycle and the one before |
-| `quiet` | A cycle where the line isn't released, and the output isn't at its `level`, which is `low` by default |
+| `quiet` | A cycle after start-up where the line isn't released, and the output isn't at its `level`, which is `low` by default |
 
 ## Routes
 

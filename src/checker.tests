@@ -22,13 +22,18 @@ test "violations are given in the trace's own cycle numbers, up to the largest" 
 }
 
 // A model that reads README.md's rules off whole waveforms, written with A for asserted, R for
-// released and X for unknown.
+// released and X for unknown. A reset line has S in place of each X of its start-up.
 fn waveform(levels: [Level], active: Bit) -> Text {
   levels
     .map(level => {
       if level is :other { "X" } else if level.name == active.name { "A" } else { "R" }
     })
     .join("")
+}
+
+fn with_start_up(wave: Str) -> Text {
+  start_up = wave.bytes.skip(0, "X")
+  "S".repeat(start_up) + wave[start_up..]
 }
 
 fn exits(wave: Str) -> List<Int> {
@@ -52,6 +57,10 @@ fn model_order(wave: Str, earlier: Str) -> Int? {
   })
 }
 
+fn model_quiet(wave: Str, output: Str) -> Int? {
+  List.filled_by(wave.size, at => at).first_where(at => wave[at] is 'A' | 'X' and output[at] != 'A')
+}
+
 type Minimum = Int where 1 <= it <= 3
 data Levels { core: Level, tx: Level, power: Level }
 
@@ -64,14 +73,14 @@ test "the findings match a plain model" (
   min_hold: Minimum,
 ) {
   cycles = [first] + rest
-  power = waveform(cycles.map(cycle => cycle.power), power_active)
-  core = waveform(cycles.map(cycle => cycle.core), core_active)
+  power = with_start_up(waveform(cycles.map(cycle => cycle.power), power_active))
+  core = with_start_up(waveform(cycles.map(cycle => cycle.core), core_active))
   tx = waveform(cycles.map(cycle => cycle.tx), quiet_level)
   expected: List<Int?> = [
     model_hold(core, min_hold),
     model_deassert(core),
     model_order(core, power),
-    List.filled_by(core.size, at => at).first_where(at => core[at] != 'R' and tx[at] != 'A'),
+    model_quiet(core, tx),
     model_hold(power, 1),
     model_deassert(power),
   ]

@@ -288,6 +288,54 @@ test "a report gives the first violating cycle for every rule" with scenarios {
   })
 }
 
+// Uploads a trace that has a column for each wave, such as "rst: x 1 0". Returns the kind and cycle
+// of each violation.
+fn violations_in(client: TestClient, rules: Str, waves: [Str]) -> List<Text> {
+  columns = waves.map(wave => wave.replace(":", "").words().map(word => "{word}"))
+  rows = List.filled_by(columns[0].size, at => {
+    label = if at == 0 { "cycle" } else { "{at - 1}" }
+    "{label},{columns.map(column => column[at]).join(",")}"
+  })
+
+  report = report_for(client, add_trace(client, rules, rows.join("\n")))
+  found = List
+    .filled_by(report.int_at("rules.size"), at => {
+      "{report.text_at("rules.{at}.kind")} {report.json_at("rules.{at}.first_violation")}"
+    })
+    .filter(each => not each.ends_with("null"))
+
+  expect report.text_at("verdict") == if found.is_empty() { "clean" } else { "violated" }
+  found
+}
+
+const tx_resets =
+  `[{"signal": "rst", "active": "high", "min_hold": 3, "quiet": [{"signal": "tx"}]}]`
+
+test "a run that starts unknown raises no false alarm, and hides no real one" with scenarios {
+  with_server(() => {
+    ann = sign_up("ann")
+    rules = add_rules(ann, found_team(ann), tx_resets)
+    expect violations_in(ann, rules, ["rst: x x 0 1 1 1 0", "tx: x x 0 0 0 0 1"]) == []
+    expect violations_in(ann, rules, ["rst: x x 1 1 0", "tx: x x 0 1 0"]) == ["hold 4", "quiet 3"]
+    expect violations_in(ann, rules, ["rst: x x x", "tx: x x x"]) == ["hold 2", "deassert 2"]
+    expect violations_in(ann, rules, ["rst: x 1 1 1 x 0", "tx: x 0 0 0 x 0"])
+      == ["hold 5", "quiet 4"]
+  })
+}
+
+test "each line has its own start-up, in which a later line may not leave reset" with scenarios {
+  with_server(() => {
+    ann = sign_up("ann")
+    resets = `
+      [{"signal": "a", "active": "high", "min_hold": 1},
+       {"signal": "b", "active": "high", "min_hold": 1, "after": ["a"]}]
+      `
+    rules = add_rules(ann, found_team(ann), resets)
+    expect violations_in(ann, rules, ["a: x 0 1 0 0", "b: x 0 1 1 0"]) == []
+    expect violations_in(ann, rules, ["a: x x x 1 0 0", "b: x 1 0 0 0 0"]) == ["order 2"]
+  })
+}
+
 test "a trace is checked and reported against its own rule set, and not the team's others"
     with scenarios {
   with_server(() => {

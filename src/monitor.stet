@@ -1,5 +1,5 @@
 // Follows one rule through a trace, a cycle at a time, in constant memory.
-import ./rule { Level, Line, Rule, Sample, breaks_at, fails_at, is_asserted }
+import ./rule { Level, Line, Rule, Sample, breaks_at, fails_at, is_asserted, is_past_start_up }
 import ./rule_set { Bit }
 
 type Phase = asserted | released | unknown
@@ -21,13 +21,14 @@ pub type Monitor {
   pub readonly rule: Rule,
   pub readonly seen: ProofOnly<List<Sample>> = proof_only([]),
   cycles: Size = 0,
-  last: Sample? = none,
-  held: Size = 0,  // how many of the latest cycles had the line asserted
+  last: Sample? = none,  // none until the line's start-up is over
+  held: Size = 0,        // how many of the latest cycles had the line asserted
   was_asserted: Bool = false,
   was_earlier_asserted: Bool = false,
   first_break: Size? = none,
 }
-  claim @cycles == @seen.size and @last == @seen.last()
+  claim @cycles == @seen.size
+  claim @last == if is_past_start_up(@seen, @cycles - 1) { @seen.last() } else { none }
   claim is_last_hold(@rule.line, @seen, @held)
   claim @was_asserted == any sample in @seen { is_asserted(@rule.line, sample.line) }
   claim if @rule.demand is :after(earlier) {
@@ -59,10 +60,12 @@ pub fn Monitor.observe(edit self, sample: Sample) {
     @was_earlier_asserted = true
   }
 
-  @last = sample
+  if not @is_starting_up_at(sample) { @last = sample }
   @cycles += 1
   @seen = proof_only(@seen + [sample])
 }
+
+fn Monitor.is_starting_up_at(self, next: Sample) -> Bool { @last is none and next.line is :other }
 
 fn Monitor.is_broken_by(self, next: Sample) -> Bool {
   claim result == breaks_at(@rule, @seen + [next], @cycles)
@@ -82,7 +85,7 @@ fn Monitor.is_broken_by(self, next: Sample) -> Bool {
     }
     :quiet(output) => {
       quiet: Level = if output.level is :low { :low } else { :high }
-      now is not :released and next.second != quiet
+      now is not :released and not @is_starting_up_at(next) and next.second != quiet
     }
   }
 }
@@ -93,10 +96,10 @@ pub fn Monitor.first_violation(self) -> Size? {
   claim every at in 0..(result else @seen.size) { not fails_at(@rule, @seen, at) }
 
   if @first_break is some(at) { return at }
-  last = try @last
+  if @cycles == 0 { return none }
   is_undone = match @rule.demand {
     :hold(_) => not @was_asserted
-    :deassert => phase_of(@rule.line.active, last.line) is not :released
+    :deassert => phase_of(@rule.line.active, @last?.line else :other) is not :released
     :after(_) | :quiet(_) => false
   }
 

@@ -74,11 +74,26 @@ test "an output is quiet from the first cycle of reset to the last" {
   expect first_in(quiet, "1001", "1101") == 1
   expect first_in(quiet, "1001", "0010") == 2
   expect first_in(quiet, "1001", "00x0") == 2
-  expect first_in(quiet, "x001", "1000") == 0
+  expect first_in(quiet, "1x001", "11000") == 1
 }
 
 test "an output may be quiet when it's high" {
   quiet: Demand = :quiet(Output { signal: "cs_n", level: :high })
   expect first_in(quiet, "0011", "1100") is none
   expect first_in(quiet, "0011", "1000") == 1
+}
+
+test "an output isn't checked during its line's start-up, but is from the cycle after" {
+  quiet: Demand = :quiet(Output { signal: "tx" })
+  expect first_in(quiet, "x001", "1000") is none
+  expect first_in(quiet, "xx01", "1x10") == 2
+  expect first_in(quiet, "xxx", "1x1") is none
+}
+
+test "coming out of start-up isn't leaving reset, but coming out of a later unknown is" {
+  expect first_in(:hold(2), "xx1001") is none
+  expect first_in(:hold(2), "x1x1001") == 3
+  expect first_in(:hold(2), "xx111") == 4  // It's never reset.
+  expect first_in(after_power, "x1001", "11100") is none
+  expect first_in(after_power, "x1x1001", "1111000") == 3
 }

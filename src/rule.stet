@@ -11,7 +11,7 @@ pub type Demand =
   | hold(HoldCycles)  // It's asserted for this long before each time that it leaves reset.
   | deassert          // It ends up released.
   | after(Line)       // It leaves reset only once this other line has.
-  | quiet(Output)     // This output is quiet unless the line is released.
+  | quiet(Output)     // This output is quiet unless the line is released or starting up.
 
 pub data Rule { line: Line, demand: Demand }
 
@@ -108,9 +108,16 @@ pub spec fn is_quiet(output: Output, level: Level) -> Bool {
   (output.level is :low and level is :low) or (output.level is :high and level is :high)
 }
 
-// A line that passes through an unknown level may have left reset at either end of it.
+// A line's start-up is the cycles before it's first asserted or released.
+pub spec fn is_past_start_up(samples: [Sample], at: Int) -> Bool {
+  at < samples.size and any i in 0..=at { samples[i].line is not :other }
+}
+
+// A line that passes through an unknown level may have left reset at either end of it. But coming
+// out of start-up isn't leaving reset.
 pub spec fn leaves_reset(line: Line, samples: [Sample], at: Int) -> Bool {
   0 < at < samples.size
+    and is_past_start_up(samples, at - 1)
     and ((is_asserted(line, samples[at - 1].line) and not is_asserted(line, samples[at].line))
       or (not is_released(line, samples[at - 1].line) and is_released(line, samples[at].line)))
 }
@@ -126,8 +133,9 @@ pub spec fn breaks_at(rule: Rule, samples: [Sample], at: Int) -> Bool {
       and not (is_released(earlier, samples[at - 1].second)
         and is_released(earlier, samples[at].second)
         and any i in 0..at { is_asserted(earlier, samples[i].second) })
-    :quiet(output) =>
-      not is_released(rule.line, samples[at].line) and not is_quiet(output, samples[at].second)
+    :quiet(output) => is_past_start_up(samples, at)
+      and not is_released(rule.line, samples[at].line)
+      and not is_quiet(output, samples[at].second)
   }
 }
 
