@@ -63,7 +63,10 @@ the first two rules below, and one more for each entry in its `after` and its `q
 | `hold` | A cycle where the line leaves reset, unless it was asserted for all of the `min_hold` cycles just before. The last cycle, if it's never asserted |
 | `deassert` | The last cycle, if the line isn't released then |
 | `order` | A cycle where the line leaves reset, unless the earlier line has been asserted before, and is released in both that cycle and the one before |
-| `quiet` | A cycle after start-up where the line isn't released, and the output isn't at its `level`, which is `low` by default |
+| `quiet` | A cycle after start-up where the line isn't released, and the output isn't at its `level`, which is `low` by default. The first `grace` cycles of each unbroken stretch in which the line isn't released, after start-up, aren't checked |
+
+An output that settles late takes a `grace`, as in `{"signal": "tx", "grace": 1}`. It's 0 by default,
+and has to be less than its line's `min_hold`.
 
 ## Routes
 

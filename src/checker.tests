@@ -57,8 +57,17 @@ fn model_order(wave: Str, earlier: Str) -> Int? {
   })
 }
 
-fn model_quiet(wave: Str, output: Str) -> Int? {
-  List.filled_by(wave.size, at => at).first_where(at => wave[at] is 'A' | 'X' and output[at] != 'A')
+fn model_quiet(wave: Str, output: Str, grace: Size) -> Int? {
+  var start = 0
+  for stretch in wave.replace("S", "R").split('R') {
+    for at in start + grace..start + stretch.size {
+      if output[at] != 'A' { return at }
+    }
+
+    start += stretch.size + 1
+  }
+
+  none
 }
 
 type Minimum = Int where 1 <= it <= 3
@@ -72,6 +81,7 @@ test "the findings match a plain model" (
   quiet_level: Bit,
   min_hold: Minimum,
 ) {
+  grace = each(0..min_hold)
   cycles = [first] + rest
   power = with_start_up(waveform(cycles.map(cycle => cycle.power), power_active))
   core = with_start_up(waveform(cycles.map(cycle => cycle.core), core_active))
@@ -80,12 +90,12 @@ test "the findings match a plain model" (
     model_hold(core, min_hold),
     model_deassert(core),
     model_order(core, power),
-    model_quiet(core, tx),
+    model_quiet(core, tx, grace),
     model_hold(power, 1),
     model_deassert(power),
   ]
 
-  quiet = [Output { signal: "tx", level: quiet_level }]
+  quiet = [Output { signal: "tx", level: quiet_level, grace }]
   resets = [
     Reset { signal: "core", active: core_active, min_hold, after: ["power"], quiet },
     Reset { signal: "power", active: power_active, min_hold: 1 },

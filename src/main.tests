@@ -178,7 +178,7 @@ test "a rule set is saved, survives a crash and can be deleted" with scenarios {
     kill()
     start([])
     expect ann.get("{team}/rule-sets").text_at("rule_sets.0.name") == "ann rules"
-    expect ann.get(rules).json_at("resets.1.quiet.0") == `{"signal":"tx","level":"low"}`
+    expect ann.get(rules).json_at("resets.1.quiet.0") == `{"signal":"tx","level":"low","grace":0}`
     expect ann.delete(rules).status() == 204
     expect ann.get(rules).status() == 404
   })
@@ -333,6 +333,49 @@ test "each line has its own start-up, in which a later line may not leave reset"
     rules = add_rules(ann, found_team(ann), resets)
     expect violations_in(ann, rules, ["a: x 0 1 0 0", "b: x 0 1 1 0"]) == []
     expect violations_in(ann, rules, ["a: x x x 1 0 0", "b: x 1 0 0 0 0"]) == ["order 2"]
+  })
+}
+
+fn with_grace(grace: Str) -> Text { tx_resets.replace(`"tx"`, `"tx", "grace": ` + grace) }
+
+test "an output isn't checked in the grace that each reset begins with" with scenarios {
+  with_server(() => {
+    ann = sign_up("ann")
+    team = found_team(ann)
+    (rules, strict) = (add_rules(ann, team, with_grace("1")), add_rules(ann, team, tx_resets))
+    twice = "rst: x 1 1 1 0 1 1 1 0"
+    expect violations_in(ann, rules, [twice, "tx: x x 0 0 1 1 0 0 1"]) == []
+    expect violations_in(ann, rules, [twice, "tx: x x 0 0 1 1 1 0 1"]) == ["quiet 6"]
+    expect violations_in(ann, strict, [twice, "tx: x x 0 0 1 1 0 0 1"]) == ["quiet 1"]
+    expect violations_in(ann, rules, ["rst: 1 1 x 1 1 1 0", "tx: 1 0 0 1 0 0 0"])
+      == ["hold 2", "quiet 3"]
+  })
+}
+
+test "a grace is saved only if it's a whole number below its line's minimum" with scenarios {
+  with_server(() => {
+    ann = sign_up("ann")
+    team = found_team(ann)
+    for grace in ["3", "-1", "1.5", "null", `"1"`, "9007199254740992", "99999999999999999999"] {
+      expect save_rules(ann, team, with_grace(grace)).status() == 400
+    }
+
+    expect save_rules(ann, team, with_grace("3")).text_at("message")
+      == "the grace of tx has to be less than the min_hold of rst"
+    expect ann.get("{team}/rule-sets").int_at("rule_sets.size") == 0
+    expect ann.get(add_rules(ann, team, with_grace("2"))).int_at("resets.0.quiet.0.grace") == 2
+  })
+}
+
+test "a rule's sentence gives its grace, in the report and the spreadsheet" with scenarios {
+  with_server(() => {
+    ann = sign_up("ann")
+    (grace, cycles): (Text, Text) = each(("1", "1 cycle"), ("2", "2 cycles"))
+    rules = add_rules(ann, found_team(ann), with_grace(grace))
+    trace = add_trace(ann, rules, "cycle,rst,tx\n0,1,1\n1,1,1\n2,1,1\n3,0,1")
+    sentence = "tx is low while rst is asserted, after a grace of {cycles}"
+    expect report_for(ann, trace).text_at("rules.2.rule") == sentence
+    expect sheet_for(ann, trace).body.lines()[1] == "{grace},quiet,rst,tx,\"{sentence}\""
   })
 }
 

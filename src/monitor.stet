@@ -1,5 +1,7 @@
 // Follows one rule through a trace, a cycle at a time, in constant memory.
-import ./rule { Level, Line, Rule, Sample, breaks_at, fails_at, is_asserted, is_past_start_up }
+import ./rule {
+  Level, Line, Rule, Sample, breaks_at, fails_at, is_asserted, is_past_start_up, is_released,
+}
 import ./rule_set { Bit }
 
 type Phase = asserted | released | unknown
@@ -23,6 +25,7 @@ pub type Monitor {
   cycles: Size = 0,
   last: Sample? = none,  // none until the line's start-up is over
   held: Size = 0,        // how many of the latest cycles had the line asserted
+  unreleased: Size = 0,  // how many of the latest cycles after start-up didn't have it released
   was_asserted: Bool = false,
   was_earlier_asserted: Bool = false,
   first_break: Size? = none,
@@ -30,6 +33,7 @@ pub type Monitor {
   claim @cycles == @seen.size
   claim @last == if is_past_start_up(@seen, @cycles - 1) { @seen.last() } else { none }
   claim is_last_hold(@rule.line, @seen, @held)
+  claim is_last_stretch(@rule.line, @seen, @unreleased)
   claim @was_asserted == any sample in @seen { is_asserted(@rule.line, sample.line) }
   claim if @rule.demand is :after(earlier) {
     @was_earlier_asserted == any sample in @seen { is_asserted(earlier, sample.second) }
@@ -41,6 +45,14 @@ spec fn is_last_hold(line: Line, samples: [Sample], held: Int) -> Bool {
   0 <= held <= samples.size
     and (every i in samples.size - held..samples.size { is_asserted(line, samples[i].line) })
     and (held == samples.size or not is_asserted(line, samples[samples.size - held - 1].line))
+}
+
+spec fn is_last_stretch(line: Line, samples: [Sample], length: Int) -> Bool {
+  start = samples.size - length
+  0 <= start <= samples.size
+    and (length == 0 or is_past_start_up(samples, start))
+    and (every i in start..samples.size { not is_released(line, samples[i].line) })
+    and (not is_past_start_up(samples, start - 1) or is_released(line, samples[start - 1].line))
 }
 
 pub fn Monitor.new(take rule: Rule) -> Monitor {
@@ -55,6 +67,7 @@ pub fn Monitor.observe(edit self, sample: Sample) {
   if @first_break is none and @is_broken_by(sample) { @first_break = @cycles }
   is_held = phase_of(@rule.line.active, sample.line) is :asserted
   @held = if is_held { @held + 1 } else { 0 }
+  @unreleased = @unreleased_with(sample)
   if is_held { @was_asserted = true }
   if @rule.demand is :after(earlier) and phase_of(earlier.active, sample.second) is :asserted {
     @was_earlier_asserted = true
@@ -66,6 +79,11 @@ pub fn Monitor.observe(edit self, sample: Sample) {
 }
 
 fn Monitor.is_starting_up_at(self, next: Sample) -> Bool { @last is none and next.line is :other }
+
+fn Monitor.unreleased_with(self, next: Sample) -> Size {
+  is_free = phase_of(@rule.line.active, next.line) is :released or @is_starting_up_at(next)
+  if is_free { 0 } else { @unreleased + 1 }
+}
 
 fn Monitor.is_broken_by(self, next: Sample) -> Bool {
   claim result == breaks_at(@rule, @seen + [next], @cycles)
@@ -85,7 +103,7 @@ fn Monitor.is_broken_by(self, next: Sample) -> Bool {
     }
     :quiet(output) => {
       quiet: Level = if output.level is :low { :low } else { :high }
-      now is not :released and not @is_starting_up_at(next) and next.second != quiet
+      @unreleased_with(next) > output.grace and next.second != quiet
     }
   }
 }

@@ -1,5 +1,5 @@
 import ./rule { Demand }
-import ./rule_set { HoldCycles, Output }
+import ./rule_set { GraceCycles, HoldCycles, Output }
 
 table level_of(wave: u8) -> Level {
   '0'  => :low
@@ -96,4 +96,21 @@ test "coming out of start-up isn't leaving reset, but coming out of a later unkn
   expect first_in(:hold(2), "xx111") == 4  // It's never reset.
   expect first_in(after_power, "x1001", "11100") is none
   expect first_in(after_power, "x1x1001", "1111000") == 3
+}
+
+test "an output that goes quiet in exactly its grace passes, and one a cycle later fails there" {
+  grace: GraceCycles = each(0, 1, 2, 1_000)
+  before: Text = each("", "xx", "11", "x1")
+  quiet: Demand = :quiet(Output { signal: "tx", grace })
+  (line, start) = (before + "0".repeat(grace + 2) + "1", before.size)
+  expect first_in(quiet, line, "1".repeat(start + grace) + "001") is none
+  expect first_in(quiet, line, "1".repeat(start + grace) + "101") == start + grace
+}
+
+test "each reset has its own grace, but an unknown value doesn't start another" {
+  quiet: Demand = :quiet(Output { signal: "tx", grace: 1 })
+  expect first_in(quiet, "001001", "101101") is none
+  expect first_in(quiet, "00x001", "101000") == 2
+  expect first_in(quiet, "00x001", "100100") == 3
+  expect first_in(quiet, "1x0001", "111000") == 2  // The stretch began at the x.
 }

@@ -77,7 +77,11 @@ fn wording(rule: Rule) -> Text {
     :hold(cycles) => "{reset} is held for at least {cycles.with_noun("cycle", "cycles")}"
     :deassert => "{reset} is deasserted when the trace ends"
     :after(earlier) => "{reset} deasserts after {earlier.signal}"
-    :quiet(output) => "{output.signal} is {output.level.name} while {reset} is asserted"
+    :quiet(output) => {
+      demand = "{output.signal} is {output.level.name} while {reset} is asserted"
+      if output.grace == 0 { return demand }
+      "{demand}, after a grace of {output.grace.with_noun("cycle", "cycles")}"
+    }
   }
 }
 

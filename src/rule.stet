@@ -11,7 +11,7 @@ pub type Demand =
   | hold(HoldCycles)  // It's asserted for this long before each time that it leaves reset.
   | deassert          // It ends up released.
   | after(Line)       // It leaves reset only once this other line has.
-  | quiet(Output)     // This output is quiet unless the line is released or starting up.
+  | quiet(Output)     // This output is quiet while the line is in reset, after its grace.
 
 pub data Rule { line: Line, demand: Demand }
 
@@ -28,7 +28,7 @@ pub spec fn is_line_of(line: Line, reset: Reset) -> Bool {
   line.signal == reset.signal and line.active == reset.active
 }
 
-// Whether the team wrote this rule, with these very levels and this minimum.
+// Whether the team wrote this rule, with these very levels, and this minimum or grace.
 pub spec fn asks_for(resets: [Reset], rule: Rule) -> Bool {
   any reset in resets { is_rule_of(rule, reset, resets) }
 }
@@ -122,6 +122,14 @@ pub spec fn leaves_reset(line: Line, samples: [Sample], at: Int) -> Bool {
       or (not is_released(line, samples[at - 1].line) and is_released(line, samples[at].line)))
 }
 
+// Whether cycle `at` and the `grace` cycles before it are all in one unbroken stretch, after
+// start-up, in which the line isn't released.
+pub spec fn is_past_grace(line: Line, grace: Int, samples: [Sample], at: Int) -> Bool {
+  0 <= at - grace <= at < samples.size
+    and is_past_start_up(samples, at - grace)
+    and every i in at - grace..=at { not is_released(line, samples[i].line) }
+}
+
 // Whether what has happened up to and including cycle `at` breaks the rule there.
 pub spec fn breaks_at(rule: Rule, samples: [Sample], at: Int) -> Bool {
   0 <= at < samples.size and match rule.demand {
@@ -133,8 +141,7 @@ pub spec fn breaks_at(rule: Rule, samples: [Sample], at: Int) -> Bool {
       and not (is_released(earlier, samples[at - 1].second)
         and is_released(earlier, samples[at].second)
         and any i in 0..at { is_asserted(earlier, samples[i].second) })
-    :quiet(output) => is_past_start_up(samples, at)
-      and not is_released(rule.line, samples[at].line)
+    :quiet(output) => is_past_grace(rule.line, output.grace, samples, at)
       and not is_quiet(output, samples[at].second)
   }
 }

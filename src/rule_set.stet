@@ -10,10 +10,12 @@ pub const max_cycle = (1 << 53) - 1
 
 pub type SignalName = Text where 1 <= it.size <= 200
 pub type HoldCycles = Int where 1 <= it <= max_cycle
+pub type GraceCycles = Int where 0 <= it <= max_cycle
 pub type Bit = low | high
 
-// An output, and the level at which it's quiet.
-pub data Output is Json { signal: SignalName, level: Bit = :low }
+// An output, the level at which it's quiet, and how many cycles of a reset it may take to get
+// there.
+pub data Output is Json { signal: SignalName, level: Bit = :low, grace: GraceCycles = 0 }
 
 // One reset line, as a team describes it. `after` names the lines that have to deassert first.
 pub data Reset is Json {
@@ -31,6 +33,7 @@ pub type Refusal =
   | bad_name(Text)
   | listed_twice(Text)
   | unknown_reset(Text)
+  | long_grace(output: Text, reset: Text)
   | order_loop(List<SignalName>)  // the lines that are in a loop, or that wait for one
 
 pub fn Refusal.message(self) -> Text {
@@ -42,6 +45,8 @@ pub fn Refusal.message(self) -> Text {
       "{json.quote(name)} can't be a column's name, which is one line with no spaces around it"
     :listed_twice(name) => "{name} is listed twice"
     :unknown_reset(name) => "{name} is named in an order, but isn't one of the reset lines"
+    :long_grace(output, reset) =>
+      "the grace of {output} has to be less than the min_hold of {reset}"
     :order_loop(names) =>
       "the deassertion order has a loop, so these lines could never deassert: {names.join(", ")}"
   }
@@ -92,6 +97,12 @@ spec fn has_good_names(reset: Reset, resets: [Reset]) -> Bool {
     }
 }
 
+spec fn has_short_graces(resets: [Reset]) -> Bool {
+  every reset in resets {
+    every output in reset.quiet { output.grace < reset.min_hold }
+  }
+}
+
 // Whether each of these lines waits for one of these lines. That's true of the lines of a loop, and
 // any group that it's true of has a loop in it.
 spec fn is_deadlock(group: [Reset]) -> Bool {
@@ -117,13 +128,18 @@ pub proof fn a_ring_is_a_loop(resets: [Reset], ring: List<Reset>) {
 
 pub fn RuleSet.of(resets: [Reset]) -> RuleSet {
   claim succeeds
-    == (fits(resets) and can_be_columns(resets) and is_well_named(resets) and not has_loop(resets))
+    == (fits(resets)
+      and can_be_columns(resets)
+      and is_well_named(resets)
+      and has_short_graces(resets)
+      and not has_loop(resets))
   claim if succeeds { result.resets == resets }
   claim if fails Refusal.order_loop(_) { has_loop(resets) }
 
   check_size(resets)
   check_spellings(resets)
   check_names(resets)
+  check_graces(resets)
   stuck = never_released(resets)
   if not stuck.is_empty() { fail Refusal.order_loop(stuck.map(reset => reset.signal)) }
   RuleSet { resets }
@@ -176,6 +192,17 @@ fn distinct_names(names: [SignalName]) -> Set<SignalName> {
   }
 
   seen
+}
+
+// With a longer grace, a proper reset could end before the output was ever checked.
+fn check_graces(resets: [Reset]) {
+  claim succeeds == has_short_graces(resets)
+
+  for reset in resets {
+    for output in reset.quiet {
+      if output.grace >= reset.min_hold { fail Refusal.long_grace(output.signal, reset.signal) }
+    }
+  }
 }
 
 // Releases each line that waits for no other, again and again, and returns those that are left.

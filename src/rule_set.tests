@@ -56,6 +56,16 @@ test "names have to be known, and listed once" {
   expect RuleSet.of([Reset { ..line("a"), quiet }]) fails :listed_twice("tx")
 }
 
+test "each grace has to be less than its own line's minimum" {
+  quiet = [Output { signal: "tx" }, Output { signal: "rx", grace: 2 }]
+  slow = Reset { ..line("a"), min_hold: 3, quiet }
+  expect RuleSet.of([line("b"), slow]).resets == [line("b"), slow]
+  expect RuleSet.of([slow, Reset { ..line("b"), min_hold: each(1, 2), quiet }]) fails :long_grace(
+    "rx",
+    "b",
+  )
+}
+
 fn chain(size: Size) -> List<Reset> {
   List.filled_by(size, i => line("r{i}", if i == 0 { [] } else { ["r{i - 1}"] }))
 }
