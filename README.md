@@ -51,6 +51,10 @@ ignored.
 
 A trace's `verdict` is `waiting`, `clean`, `violated`, or `unreadable` with a `problem` that says why.
 
+If a check fails on the server, as when the trace's stored file is damaged or missing, the trace stays
+`waiting` and is tried again. Until it's checked, it has a `problem` that says so, in its report and
+in the list of traces. The server's log has the cause.
+
 ## Rules
 
 A line is *asserted* at its `active` level and *released* at the opposite one. Its *start-up* is the

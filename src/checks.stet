@@ -11,12 +11,13 @@ import server/blobs
 import server/http
 import server/jobs
 import server/private_rows { Private }
+import server/rules as store_rules
 import server/saved_state { Tx }
 import server/store
 import ./access
 import ./checker { Findings }
 import ./rule { Rule, rules_of }
-import ./state { database, Outcome, State, Trace }
+import ./state { database, FailedCheck, Outcome, State, Trace }
 import ./trace_file { Reader, Unreadable }
 import ./trace_format { are_findings_on }
 
@@ -54,7 +55,28 @@ pub fn add_workers(edit router: http.Router<Text>) {
     limits: tasks.Limits { cpu: :total(30m) },
   }
 
-  router.background(() => Checks {}.run(database, :exact, check, save, options))
+  router.background(() => Checks {}.run(database, :exact, try_check, save, options))
+}
+
+fn try_check(job: jobs.Job<TraceKey>) -> Outcome? {
+  // The last try couldn't note its own failure if it panicked, hit a limit or had no working disk.
+  if job.earlier_tries > 0 { note_failure(job.value) }
+  check(job) catch failure {
+    note_failure(job.value)
+    fail failure
+  }
+}
+
+// This saves nothing once the try has been canceled, so a shutdown isn't a failure.
+fn note_failure(key: TraceKey) {
+  database.change(store_rules.no_caller(), (state, _) => {
+    row = (key.team, key.id)
+    if state.is_waiting(row) and not state.failed_checks.has(row) {
+      state.failed_checks.insert(row, Private(key.team, FailedCheck {}))
+    }
+  }) catch e {
+    Log.line("couldn't note that a check has failed, which is left to its next try: {e}")
+  }
 }
 
 // Returns none if the trace has been deleted.
@@ -118,5 +140,6 @@ fn save(edit state: State, edit _tx: Tx, key: TraceKey, outcome: Outcome?) {
   found = outcome else return
   if key.is_in(state) {
     state.outcomes.insert((key.team, key.id), Private(key.team, found))
+    state.failed_checks.remove((key.team, key.id))
   }
 }

@@ -5,8 +5,9 @@ import tasks
 import server/access_test { Customer }
 import server/request_search
 import server/scenarios {
-  Reply, TestClient, anonymous, as_user, becomes_true, consistently, day, kill, power_loss,
-  read_file_bytes, set_disk_fault, start, main_host, wait, write_file,
+  Reply, TestClient, anonymous, as_user, becomes_true, checkpoint, consistently, day, kill,
+  power_loss, read_file_bytes, remove_file, send_sigterm, set_disk_fault, start, main_host, wait,
+  write_file,
 }
 import server/two_worlds
 import ./slow_reads { SlowReads, long_check, small_file_bytes }
@@ -447,6 +448,110 @@ test "a trace that's damaged on the disk gets no verdict until it's restored" wi
   })
 }
 
+const failed_check =
+  "the check failed on the server and will be tried again, or you can upload the trace anew"
+
+// Returns the problem of a team's oldest trace, which has to be the same in its report and its
+// list.
+fn problem_of(client: TestClient, trace: Str) -> Text? {
+  list = client.get(trace.cut_last('/').0)
+  listed =
+    json.parse(list.json_at("traces.{list.int_at("traces.size") - 1}")).at("problem").opt_text()
+  expect json.parse(client.get(trace).body).at("problem").opt_text() == listed
+  listed
+}
+
+// Its check takes `long_check` under `main_with_slow_reads`.
+fn add_slow_trace(client: TestClient, rules: Str) -> Text {
+  add_trace(client, rules, clean_trace + "\n".repeat(small_file_bytes))
+}
+
+test "a trace has a problem from its first failed check until it's checked" with scenarios {
+  scenarios.run(main_with_slow_reads, () => {
+    ann = sign_up("ann")
+    rules = add_rules(ann, found_team(ann))
+    trace = add_slow_trace(ann, rules)
+    expect problem_of(ann, trace) is none
+    kill()
+
+    path = only_upload()
+    stored = read_file_bytes(path) else panic("the trace isn't at {path}")
+    match each(0..3) {
+      0 => write_file(path, stored.replace("13,1", "13,!"))
+      1 => write_file(path, stored[..stored.size - 1])
+      else => remove_file(path)
+    }
+
+    // The problem doesn't wait for the second try, which is a second later.
+    started = checkpoint()
+    start([])
+    while not started.was_logged("failed, so it will be retried") { wait(100ms) }
+    expect problem_of(ann, trace) == failed_check and not is_checked(ann, trace)
+    expect ann.get("{trace}/violations.csv").status() == 409
+
+    anew = report_for(ann, add_slow_trace(ann, rules))
+    expect anew.text_at("verdict") == "clean" and not anew.contains("problem")
+    kill()
+    write_file(path, stored)
+    start([])
+    expect consistently(long_check - 1s, () => problem_of(ann, trace) == failed_check)
+    expect report_for(ann, trace).text_at("verdict") == "clean"
+    expect problem_of(ann, trace) is none
+  })
+}
+
+test "a trace has no problem while it's queued, or because a restart cut its check short"
+    with scenarios {
+  scenarios.run(main_with_slow_reads, () => {
+    ann = sign_up("ann")
+    team = found_team(ann)
+    rules = add_rules(ann, team)
+    traces = List.filled_by(3, _ => add_trace(ann, rules, clean_trace + "\n".repeat(1 << 18)))
+    wait(1s)
+    if each(false, true) { kill() } else { send_sigterm() }
+    start([])
+    expect count_waiting(ann, team) == 3
+    while count_waiting(ann, team) > 0 {
+      expect not traces.any(trace => ann.get(trace).contains("problem"))
+      wait(5s)
+    }
+  })
+}
+
+test "a check that runs out of time gives its trace a problem too" with scenarios {
+  scenarios.run(main_with_slow_reads, () => {
+    ann = sign_up("ann")
+    trace = add_trace(ann, add_rules(ann, found_team(ann)), clean_trace + "\n".repeat(24 << 20))
+    wait(2h - 1m, jumps: 1_000)  // With fewer, a jump of the clock would time out one read.
+    expect problem_of(ann, trace) is none
+    wait(2m)
+    expect problem_of(ann, trace) == failed_check
+  })
+}
+
+test "a trace can be deleted before, as or after its check fails" with scenarios {
+  scenarios.run(main_with_slow_reads, () => {
+    ann = sign_up("ann")
+    trace = add_slow_trace(ann, add_rules(ann, found_team(ann)))
+    kill()
+    path = only_upload()
+    write_file(
+      path,
+      (read_file_bytes(path) else panic("it isn't at {path}")).replace("13,1", "13,0"),
+    )
+    start([])
+    wait(each(1s, long_check, long_check + 5s))
+    expect simulate(only: [], () => ann.delete(trace).status()) == 204
+
+    // A try that has begun may still fail, but it notes nothing, and there's no other.
+    deleted = checkpoint()
+    wait(long_check + 1s)
+    later = checkpoint()
+    wait(2 * long_check)
+    expect not deleted.was_logged("couldn't note") and not later.was_logged("failed")
+  })
+}
+
 fn sheet_for(client: TestClient, trace: Str) -> Reply {
   _ = report_for(client, trace)
   client.get("{trace}/violations.csv")
@@ -523,7 +628,8 @@ test "whatever fails, an accepted trace gets its report, and a retry doesn't sav
     for at, reply in replies {
       id = upload(senders[at], rules, bad_trace).text_at("id")
       if reply.end is :status(202) { expect id == reply.text_at("id") }
-      expect report_for(ann, "{team}/traces/{id}").int_at("rules.5.first_violation") == 11
+      report = report_for(ann, "{team}/traces/{id}")
+      expect report.int_at("rules.5.first_violation") == 11 and not report.contains("problem")
     }
 
     expect ann.get("{team}/traces").int_at("traces.size") == 2

@@ -57,6 +57,9 @@ pub TraceIndexes is store.Indexes<(Text, Text), Private<Trace>> {
 
 pub type Outcome = checked(Findings) | unreadable(Text)
 
+// Says that a waiting trace's check has failed on the server. Only the log says why.
+pub data FailedCheck {}
+
 // A `Private` row's owner is its team, and only access.stet can look inside it.
 pub type State {
   pub teams: store.Table<Text, Private<Team>, store.InMemory, TeamIndexes> = store.Table(),
@@ -73,9 +76,14 @@ pub type State {
   pub rule_sets: store.Table<(Text, Text), Private<SavedRuleSet>, store.OnDisk> = store.Table(),
   pub traces: store.Table<(Text, Text), Private<Trace>, store.OnDisk, TraceIndexes> = store.Table(),
   pub outcomes: store.Table<(Text, Text), Private<Outcome>, store.OnDisk> = store.Table(),
+  pub failed_checks: store.Table<(Text, Text), Private<FailedCheck>, store.OnDisk> = store.Table(),
 }
 
 pub State is store.Tables
+
+pub fn State.is_waiting(self, key: (Text, Text)) -> Bool {
+  @traces.has(key) and not @outcomes.has(key)
+}
 
 pub const database = saved_state.Database<State>.new()
 
@@ -88,12 +96,13 @@ pub State is saved_state.Stored {
   // one that a request may break, and it then gets 409 with that message.
   fn rules(before: State, after: State, edit tx: Tx) {
     // A new table won't compile until it's listed here.
-    State { teams, seats: _, invitations: _, rule_sets, traces, outcomes } = after
+    State { teams, seats: _, invitations: _, rule_sets, traces, outcomes, failed_checks } = after
 
     is_filed_right = teams.all_changes(before.teams, (id, _, row) => is_owned_by(id, row))
       and rule_sets.all_changes(before.rule_sets, (key, _, row) => is_owned_by(key.0, row))
       and traces.all_changes(before.traces, (key, _, row) => is_owned_by(key.0, row))
       and outcomes.all_changes(before.outcomes, (key, _, row) => is_owned_by(key.0, row))
+      and failed_checks.all_changes(before.failed_checks, (key, _, row) => is_owned_by(key.0, row))
 
     kept_is_filed_right =
       tx.keeps_rule("a row is private to the team that it's filed under", is_filed_right)
@@ -109,6 +118,7 @@ pub State is saved_state.Stored {
     guard_against_outsiders(before, after, edit tx)
     guard_rule_sets(before, after, edit tx)
     guard_traces(before, after, edit tx)
+    guard_failed_checks(before, after, edit tx)
   }
 }
 
@@ -225,4 +235,21 @@ fn guard_traces(before: State, after: State, edit tx: Tx) {
     has_room,
     message: "The team has too many traces. Delete some first.",
   )
+}
+
+fn guard_failed_checks(before: State, after: State, edit tx: Tx) {
+  State { traces, outcomes, failed_checks, .. } = after
+
+  only_waiting = failed_checks.all_changes(before.failed_checks, (key, _, now) => {
+    (now is not none) == after.is_waiting(key)
+  })
+    and traces.all_changes(
+      before.traces,
+      (key, _, _) => traces.has(key) or not failed_checks.has(key),
+    )
+    and outcomes.all_changes(before.outcomes, (key, _, _) => not failed_checks.has(key))
+
+  kept_only_waiting =
+    tx.keeps_rule("a failed check is kept just as long as its trace waits", only_waiting)
+  proved require kept_only_waiting
 }

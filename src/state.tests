@@ -4,8 +4,12 @@ import sha256
 import ./rule_set { HoldCycles, Reset }
 
 // Returns whether the rules let `user_id` make this edit to the team "red". Ann owns it and Bo is a
-// member, and it has one row in each other table.
+// member, and it has an invitation, a rule set and a checked trace.
 fn is_allowed(user_id: Str, make_edit: fn(edit State)) -> Bool {
+  is_allowed_after(_ => {}, user_id, make_edit)
+}
+
+fn is_allowed_after(prepare: fn(edit State), user_id: Str, make_edit: fn(edit State)) -> Bool {
   var before = State {}
   found(edit before, "red", "ann")
   before.seats.put(("red", "bo"), :member)
@@ -13,6 +17,7 @@ fn is_allowed(user_id: Str, make_edit: fn(edit State)) -> Bool {
   before.rule_sets.put(("red", "0"), a_rule_set("red"))
   before.traces.put(("red", "0"), a_trace("red"))
   before.outcomes.put(("red", "0"), an_outcome("red"))
+  prepare(edit before)
   var after = copy before, tx = saved_state.fake_tx(user_id, Moment.epoch())
   make_edit(edit after)
   saved_state.run_rules(before, after, edit tx)
@@ -43,6 +48,11 @@ fn an_outcome(team: Str, why: Str = "") -> Private<Outcome> {
   Private(team, Outcome.unreadable(why))
 }
 
+fn add_failed_trace(edit state: State, owner: Str = "red") {
+  state.traces.put(("red", "1"), a_trace("red"))
+  state.failed_checks.put(("red", "1"), Private(owner, FailedCheck {}))
+}
+
 test "a row is private to the team that it's filed under" {
   team = Private("blue", Team { name: "a team", founder: "ann" })
   expect not is_allowed("ann", state => state.teams.put("red", team))
@@ -52,6 +62,8 @@ test "a row is private to the team that it's filed under" {
     state.traces.put(("red", "1"), a_trace("red"))
     state.outcomes.put(("red", "1"), an_outcome("blue"))
   })
+
+  expect not is_allowed("ann", state => add_failed_trace(edit state, owner: "blue"))
 }
 
 test "one person founds at most 100 teams" {
@@ -143,4 +155,18 @@ test "an outcome is kept just as long as its trace" {
   expect not is_allowed("ann", state => state.outcomes.put(("red", "1"), an_outcome("red")))
   expect not is_allowed("ann", state => state.outcomes.remove(("red", "0")))
   expect not is_allowed("ann", state => state.traces.remove(("red", "0")))
+}
+
+test "a failed check is kept just as long as its trace waits" {
+  failed = Private("red", FailedCheck {})
+  expect is_allowed("ann", state => add_failed_trace(edit state))
+  expect not is_allowed("ann", state => state.failed_checks.put(("red", each("0", "1")), failed))
+
+  (is_checked, is_deleted) = each((true, false), (false, true), (false, false))
+  is_cleared = each(false, true)
+  expect is_allowed_after(state => add_failed_trace(edit state), "ann", state => {
+    if is_checked { state.outcomes.put(("red", "1"), an_outcome("red")) }
+    if is_deleted { state.traces.remove(("red", "1")) }
+    if is_cleared { state.failed_checks.remove(("red", "1")) }
+  }) == (is_cleared == (is_checked or is_deleted))
 }

@@ -41,11 +41,12 @@ data TraceSummary is Json {
   uploaded_at: Moment,
   bytes: Int,
   verdict: Verdict,
+  problem: Text?,
 }
 
 data TraceList is Json { traces: List<TraceSummary>, next: Text? }
 
-fn summary(id: Str, trace: Trace, outcome: Outcome?) -> TraceSummary {
+fn summary(id: Str, trace: Trace, outcome: Outcome?, problem: Str?) -> TraceSummary {
   TraceSummary {
     id,
     name: trace.name,
@@ -53,6 +54,7 @@ fn summary(id: Str, trace: Trace, outcome: Outcome?) -> TraceSummary {
     uploaded_at: trace.uploaded_at,
     bytes: trace.file.blob.size,
     verdict: report.verdict(outcome),
+    problem,
   }
 }
 
@@ -62,6 +64,12 @@ fn find(state: State, viewer: Viewer, id: Str) -> Trace {
 
 fn outcome_of(state: State, viewer: Viewer, id: Str) -> Outcome? {
   viewer.read(try state.outcomes.get(viewer.key(id)))
+}
+
+// Says why a trace is waiting, unless it's just for its first check.
+fn delay_of(state: State, viewer: Viewer, id: Str) -> Str? {
+  _ = viewer.read(try state.failed_checks.get(viewer.key(id)))
+  "the check failed on the server and will be tried again, or you can upload the trace anew"
 }
 
 fn results_of(state: State, viewer: Viewer, trace: Trace, findings: Findings) -> List<RuleResult> {
@@ -95,7 +103,7 @@ fn upload(
       trace = Trace { name: label.name, rule_set: id, uploaded_at: tx.now, file }
       state.traces.insert((team, trace_id), Private(team, trace))
       checks.request(edit tx, team, trace_id)
-      Accepted(summary(trace_id, trace, none)).respond()
+      Accepted(summary(trace_id, trace, outcome: none, problem: none)).respond()
     },
   )
 }
@@ -104,17 +112,17 @@ fn list(caller: SignedIn<Text>, request: Request, team: Str, wanted: Wanted) -> 
   access.read(request, caller, team, :see_traces, (state, viewer) => {
     rows = state.traces.all().under(viewer.team()).reversed()
     page = rows.page(wanted.from, wanted.limit, ((_, id), row) => {
-      summary(id, viewer.read(row), outcome_of(state, viewer, id))
+      summary(id, viewer.read(row), outcome_of(state, viewer, id), delay_of(state, viewer, id))
     })
 
     TraceList { traces: page.items, next: page.next }
   })
 }
 
-// A trace that was checked has cycles and rules, and one that's unreadable has a problem.
+// A trace that was checked has cycles and rules. One that's unreadable has a problem, and so does
+// one that's waiting after a failed check.
 data Report is Json {
   summary: format.Flat<TraceSummary>,
-  problem: Text? = none,
   first_cycle: Int? = none,
   last_cycle: Int? = none,
   rules: List<RuleResult>? = none,
@@ -123,16 +131,19 @@ data Report is Json {
 fn show(caller: SignedIn<Text>, request: Request, team: Str, id: Str) -> Report {
   access.read(request, caller, team, :see_traces, (state, viewer) => {
     (trace, outcome) = (find(state, viewer, id), outcome_of(state, viewer, id))
-    heading = Report { summary: format.Flat(summary(id, trace, outcome)) }
-    match outcome {
-      none => heading
-      some(:unreadable(problem)) => Report { ..heading, problem }
-      some(:checked(findings)) => Report {
-        ..heading,
-        first_cycle: findings.first_cycle,
-        last_cycle: findings.last_cycle,
-        rules: results_of(state, viewer, trace, findings),
-      }
+    problem: Str? = if outcome is some(:unreadable(why)) {
+      why
+    } else {
+      delay_of(state, viewer, id)
+    }
+
+    heading = Report { summary: format.Flat(summary(id, trace, outcome, problem)) }
+    some(:checked(findings)) = outcome else return heading
+    Report {
+      ..heading,
+      first_cycle: findings.first_cycle,
+      last_cycle: findings.last_cycle,
+      rules: results_of(state, viewer, trace, findings),
     }
   })
 }
@@ -162,6 +173,7 @@ fn delete(caller: SignedIn<Text>, request: Request, team: Str, id: Str) -> Respo
     if not state.traces.has(viewer.key(id)) { fail error.not_found() }
     state.traces.remove(viewer.key(id))
     state.outcomes.remove(viewer.key(id))
+    state.failed_checks.remove(viewer.key(id))
     http.empty(204)
   })
 }
