@@ -52,8 +52,8 @@ ignored.
 A trace's `verdict` is `waiting`, `clean`, `violated`, or `unreadable` with a `problem` that says why.
 
 If a check fails on the server, as when the trace's stored file is damaged or missing, the trace stays
-`waiting` and is tried again. Until it's checked, it has a `problem` that says so, in its report and
-in the list of traces. The server's log has the cause.
+`waiting` and is tried again. Until it's checked, it has a `problem` that says so, in its report, in
+the list of traces and on the page. The server's log has the cause.
 
 ## Rules
 

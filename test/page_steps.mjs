@@ -2,6 +2,7 @@
 import assert from "node:assert/strict"
 import { spawn } from "node:child_process"
 import { once } from "node:events"
+import { readdirSync, renameSync, statSync } from "node:fs"
 import { setTimeout as sleep } from "node:timers/promises"
 import { Tab } from "./fake_browser.mjs"
 
@@ -160,6 +161,37 @@ async function aWaitingTraceIsFollowedThroughAnOutage() {
   assert.equal(tab.text("message"), "")
 }
 
+async function aFailedCheckIsShownUntilTheTraceIsChecked() {
+  const { token, team, rules } = await newMember("kit")
+  const tab = await logIn("kit")
+
+  // This takes long enough to check that the server can be killed first.
+  const file = cleanTrace + "\n".repeat(200 << 20)
+  const headers = { authorization: `Bearer ${token}` }
+  const sent = await fetch(`${origin}${rules}/traces?name=lost.csv`, { method: "POST", headers, body: file })
+  const { id } = await sent.json()
+  server.kill("SIGKILL")
+  await once(server, "exit")
+  const folder = `${process.env.DATA ?? "data"}/blobs`
+  const stored = readdirSync(folder).map(name => `${folder}/${name}`)
+    .find(path => statSync(path).size >= file.length)
+  renameSync(stored, "lost")
+  await start()
+
+  let problem
+  for (let tries = 0; !problem; tries++) {
+    assert(tries < 2_000, "the trace never had a problem")
+    await sleep(20)
+    problem = (await call(token, "GET", `${team}/traces/${id}`)).problem
+  }
+
+  await upload(tab, "anew.csv", cleanTrace)
+  assert.equal(verdicts(tab)[1], `lost.csv: waiting: ${problem}`)
+  renameSync("lost", stored)
+  await settle(tab)
+  assert.deepEqual(verdicts(tab), ["anew.csv: clean", "lost.csv: clean"])
+}
+
 // Uploads traces as a script does, and returns their names, newest first.
 async function addTraces({ token, rules }, prefix, count) {
   const names = Array.from({ length: count }, (_, i) => `${prefix}-${i}.csv`)
@@ -315,9 +347,15 @@ async function loggingInAndOut() {
   assert.equal((await fetch(`${origin}/teams`, { headers })).status, 401)
 }
 
-const server = spawn(process.env.PROGRAM, { stdio: ["ignore", "pipe", "inherit"] })
-try {
+let server
+
+async function start() {
+  server = spawn(process.env.PROGRAM, { stdio: ["ignore", "pipe", "inherit"] })
   await once(server.stdout, "data")
+}
+
+try {
+  await start()
   await aMemberUploadsTracesAndReadsTheirReports()
   await aTraceGoesToTheChosenTeamAndRuleSet()
   await aRefusedUploadIsShownAndCanBeTriedAgain()
@@ -328,6 +366,7 @@ try {
   await oneTeamsTracesAreNeverShownUnderAnother()
   await aRefreshLeavesTheKeyboardWhereItWas()
   await aReportCanBeReadAfterAFloodOfLaterTraces()
+  await aFailedCheckIsShownUntilTheTraceIsChecked()
 } finally {
   server.kill("SIGKILL")
 }

@@ -124,7 +124,8 @@ async function showTraces() {
     const onclick = handler(() => showReport(team, trace.id))
     const disabled = trace.verdict === "waiting"
     const open = make("button", { id: `open-${trace.id}`, onclick, disabled }, "Report")
-    return row(trace.name, new Date(trace.uploaded_at).toLocaleString(), trace.verdict, open)
+    const verdict = trace.problem ? `${trace.verdict}: ${trace.problem}` : trace.verdict
+    return row(trace.name, new Date(trace.uploaded_at).toLocaleString(), verdict, open)
   }))
 
   // A button that had the focus has just been replaced.
