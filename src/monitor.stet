@@ -32,9 +32,11 @@ pub type Monitor {
 }
   claim @cycles == @seen.size
   claim @last == if is_past_start_up(@seen, @cycles - 1) { @seen.last() } else { none }
-  claim is_last_hold(@rule.line, @seen, @held)
-  claim is_last_stretch(@rule.line, @seen, @unreleased)
-  claim @was_asserted == any sample in @seen { is_asserted(@rule.line, sample.line) }
+  claim if @rule.demand is :hold(_) {
+    is_last_hold(@rule.line, @seen, @held)
+      and @was_asserted == any sample in @seen { is_asserted(@rule.line, sample.line) }
+  }
+  claim if @rule.demand is :quiet(_) { is_last_stretch(@rule.line, @seen, @unreleased) }
   claim if @rule.demand is :after(earlier) {
     @was_earlier_asserted == any sample in @seen { is_asserted(earlier, sample.second) }
   }
@@ -65,12 +67,19 @@ pub fn Monitor.observe(edit self, sample: Sample) {
   claim @rule == old @rule and @seen == old @seen + [sample]
 
   if @first_break is none and @is_broken_by(sample) { @first_break = @cycles }
-  is_held = phase_of(@rule.line.active, sample.line) is :asserted
-  @held = if is_held { @held + 1 } else { 0 }
-  @unreleased = @unreleased_with(sample)
-  if is_held { @was_asserted = true }
-  if @rule.demand is :after(earlier) and phase_of(earlier.active, sample.second) is :asserted {
-    @was_earlier_asserted = true
+
+  // This runs for every rule at every cycle, so it tracks just what its own rule needs.
+  match @rule.demand {
+    :hold(_) => {
+      is_held = phase_of(@rule.line.active, sample.line) is :asserted
+      @held = if is_held { @held + 1 } else { 0 }
+      if is_held { @was_asserted = true }
+    }
+    :deassert => {}
+    :after(earlier) => if phase_of(earlier.active, sample.second) is :asserted {
+      @was_earlier_asserted = true
+    }
+    :quiet(_) => @unreleased = @unreleased_with(sample)
   }
 
   if not @is_starting_up_at(sample) { @last = sample }

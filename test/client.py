@@ -4,6 +4,7 @@ import json
 import os
 import subprocess
 import time
+from pathlib import Path
 
 PORT = int(os.environ["PORT"])
 
@@ -13,6 +14,10 @@ def start(**settings):
                               stdout=subprocess.PIPE)
     assert server.stdout.readline(), "the server didn't start"
     return server
+
+
+def stored_files(data="data"):
+    return {path for path in Path(data, "blobs").iterdir() if not path.name.endswith("-kit")}
 
 
 def send(token, method, path, body=None, headers={}):
@@ -49,6 +54,28 @@ class Team:
             assert time.monotonic() < deadline, "the trace was never checked"
             time.sleep(0.02)
         return report
+
+    def failed_report(self, trace):
+        deadline = time.monotonic() + 300
+        while "problem" not in (report := call(self.token, "GET", trace)):
+            assert report["verdict"] == "waiting" and time.monotonic() < deadline, report
+            time.sleep(0.02)
+        return report
+
+    def hold_workers(self):
+        """Returns two traces that keep the team's later ones queued, until they're deleted or checked."""
+        outputs = [f"o{i}" for i in range(18)]
+        lines = [f"r{i}" for i in range(80)]
+        rules = self.save_rules([{"signal": line, "active": "high", "min_hold": 1, "after": lines[:i],
+                                  "quiet": [{"signal": name, "level": "high"} for name in outputs]}
+                                 for i, line in enumerate(lines)])
+        file = f"cycle,{','.join(lines + outputs)}\n".encode()
+        file += b"".join(b"%d%s\n" % (cycle, b",1" * 98) for cycle in range(500_000))
+        return [self.upload(rules, file, len(file)) for _ in range(2)]
+
+    def delete(self, traces):
+        for trace in traces:
+            assert send(self.token, "DELETE", trace).status == 204
 
     def waiting(self):
         traces = call(self.token, "GET", f"{self.path}/traces")["traces"]

@@ -5,8 +5,9 @@ import sys
 from concurrent.futures import ThreadPoolExecutor
 
 sys.dont_write_bytecode = True
-from client import Team, send, start
+from client import Team, send, start, stored_files
 
+# Run this with --thorough. A development build's own code takes 12 MB, which leaves too little.
 MEMORY = "32M"
 
 SMALL_RULES = [{"signal": "rst", "active": "high", "min_hold": 1}]
@@ -44,6 +45,26 @@ def pile_up_traces(team):
         return set(senders.map(upload, range(16_000)))
 
 
+def pile_up_failed_checks(team):
+    """These traces lose their files while they're queued, and are then tried again and again."""
+    rules = team.save_rules(SMALL_RULES)
+    ahead = team.hold_workers()
+    others = stored_files("pile_up_failed_checks")
+
+    def upload(_):
+        return send(team.token, "POST", f"{rules}/traces", SMALL_TRACE).status
+
+    with ThreadPoolExecutor(4) as senders:
+        statuses = set(senders.map(upload, range(2_000)))
+
+    last = team.upload(rules, SMALL_TRACE, len(SMALL_TRACE))
+    for path in stored_files("pile_up_failed_checks") - others:
+        path.unlink()
+    team.delete(ahead)
+    assert team.failed_report(last)["verdict"] == "waiting"
+    return statuses
+
+
 def another_team_goes_on_working(pile_up):
     server = start(STET_MEMORY=MEMORY, DATA=pile_up.__name__)
     try:
@@ -60,5 +81,5 @@ def another_team_goes_on_working(pile_up):
         server.wait()
 
 
-for pile_up in [pile_up_reports, pile_up_rule_sets, pile_up_traces]:
+for pile_up in [pile_up_reports, pile_up_rule_sets, pile_up_traces, pile_up_failed_checks]:
     another_team_goes_on_working(pile_up)
