@@ -66,7 +66,8 @@ pub fn Monitor.new(take rule: Rule) -> Monitor {
 pub fn Monitor.observe(edit self, sample: Sample) {
   claim @rule == old @rule and @seen == old @seen + [sample]
 
-  if @first_break is none and @is_broken_by(sample) { @first_break = @cycles }
+  is_first_break = @first_break is none and @is_broken_by(sample)
+  is_starting_up = @is_starting_up_at(sample)
 
   // This runs for every rule at every cycle, so it tracks just what its own rule needs.
   match @rule.demand {
@@ -82,7 +83,8 @@ pub fn Monitor.observe(edit self, sample: Sample) {
     :quiet(_) => @unreleased = @unreleased_with(sample)
   }
 
-  if not @is_starting_up_at(sample) { @last = sample }
+  if is_first_break { @first_break = @cycles }
+  if not is_starting_up { @last = sample }
   @cycles += 1
   @seen = proof_only(@seen + [sample])
 }

@@ -218,3 +218,58 @@ pub proof fn each_pulse_is_measured_exactly(
     fails_at(Rule { line, demand: :hold(minimum) }, samples, at) == (held < minimum and at == end)
   }
 }
+
+// A line is asserted from `start` until `end`, having been released or starting up just before. Its
+// output is noisy for exactly `noisy` cycles of that. It passes if those fit in its grace, and
+// otherwise fails from the first cycle past the grace.
+pub proof fn grace_is_exact(
+  line: Line,
+  output: Output,
+  samples: [Sample],
+  start: Size,
+  noisy: Size,
+  end: Size,
+) {
+  require start + noisy <= end <= samples.size
+  require (every i in 0..start { samples[i].line is :other })
+    or is_released(line, samples[start - 1].line)
+  require every i in start..end {
+    is_asserted(line, samples[i].line)
+      and is_quiet(output, samples[i].second) == (i >= start + noisy)
+  }
+
+  claim every at in start..end {
+    fails_at(Rule { line, demand: :quiet(output) }, samples, at)
+      == (start + output.grace <= at < start + noisy)
+  }
+}
+
+// No start-up or grace lets an output stay noisy to the end of a reset that's long enough, whatever
+// came before it. `RuleSet.of` sees to it that the grace is less than the minimum.
+pub proof fn a_proper_reset_checks_its_outputs(
+  line: Line,
+  minimum: HoldCycles,
+  output: Output,
+  samples: [Sample],
+  last: Size,
+) {
+  require output.grace < minimum <= last + 1 <= samples.size
+  require every i in last + 1 - minimum..=last { is_asserted(line, samples[i].line) }
+  require not is_quiet(output, samples[last].second)
+  claim fails_at(Rule { line, demand: :quiet(output) }, samples, last)
+}
+
+// Nothing fails while a line is starting up, or as it comes out of that released. The last cycle is
+// left out, since a trace that ends there has had no reset.
+pub proof fn start_up_raises_no_alarm(rule: Rule, samples: [Sample], at: Size) {
+  require at < samples.size - 1 and every i in 0..at { samples[i].line is :other }
+  require not is_asserted(rule.line, samples[at].line)
+  claim not fails_at(rule, samples, at)
+}
+
+// Nor does a line get away with never being driven.
+pub proof fn a_line_that_is_never_known_fails(line: Line, minimum: HoldCycles, samples: [Sample]) {
+  require samples.size > 0 and every sample in samples { sample.line is :other }
+  claim fails_at(Rule { line, demand: :hold(minimum) }, samples, samples.size - 1)
+  claim fails_at(Rule { line, demand: :deassert }, samples, samples.size - 1)
+}
