@@ -67,8 +67,9 @@ fn try_check(job: jobs.Job<TraceKey>) -> Outcome? {
   }
 }
 
-// This saves nothing once the try has been canceled, so a shutdown isn't a failure.
 fn note_failure(key: TraceKey) {
+  // A shutdown isn't a failure. A try that ran out of time is noted by the next.
+  if tasks.is_canceled() { return }
   database.change(store_rules.no_caller(), (state, _) => {
     row = (key.team, key.id)
     if state.is_waiting(row) and not state.failed_checks.has(row) {

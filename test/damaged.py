@@ -1,6 +1,7 @@
 #!/usr/bin/env python3
 """Damages the files of long traces while the built server is stopped, and then restores them."""
 import sys
+import time
 
 sys.dont_write_bytecode = True
 from client import Team, call, send, start, stored_files
@@ -31,6 +32,7 @@ try:
 
     # Neither a check that was stopped nor a place in the queue is a problem.
     server = start()
+    time.sleep(2)  # The stopped checks begin again.
     for trace in ahead + traces:
         report = call(team.token, "GET", trace)
         assert report["verdict"] == "waiting" and "problem" not in report, report
