@@ -101,7 +101,7 @@ src/trace_format.stet does.
 
 Proved, from any saved rule set and the bytes of any file:
 - The rules that are checked are just those that the rule set has: each hold, deassertion, order and
-  quiet output, with its own levels and minimum.
+  quiet output, with its own levels, minimum and grace.
 - Every row of the file is checked once and in order, however the file is cut into pieces. Each
   signal is read from the column that has its name, at the level that's given above.
 - The reader refuses a file exactly when it breaks the format, and then gives no findings.
@@ -110,6 +110,10 @@ Proved, from any saved rule set and the bytes of any file:
 - A rule is shown as held, and a trace as clean, exactly when there's no cycle at which it fails.
 - Each reset pulse passes the hold rule if it lasts for the minimum or more. If it's shorter, even by
   one cycle, it fails where it ends.
+- An output that goes quiet within its grace passes, and one that takes longer fails at the first
+  cycle past it. One that isn't quiet in the last cycle of a long enough reset always fails.
+- None of a line's rules fails in its start-up, or as it comes out of that released, unless the trace
+  ends there. A line that's never known fails `hold` and `deassert`.
 - The rows that are picked for the spreadsheet are just the violations, earliest first.
 
 Those stop at the edges of a check, and say nothing of one that panics or never ends. These are
@@ -122,14 +126,15 @@ only tested:
 
 Also proved:
 - A rule set is accepted exactly when it's within the limits, has only names that a header could
-  have, lists nothing twice, orders only its own lines and has no loop. One that's refused for a
-  loop has one.
+  have, lists nothing twice, orders only its own lines, keeps each grace below its line's `min_hold`
+  and has no loop. One that's refused for a loop has one.
 - A team's rule sets, traces and reports can be opened only for one of its members or keys, or for
   the job that checks its trace. The check of access gives an outsider the same 404 whatever is
   stored, passes only an owner for managing members, and passes a key only for reading and
   uploading. That trusts sign-in. That each route asks for the right permission is only tested.
 - No route or job edits a saved rule set, trace or report, makes one private to another team than
-  the one it's filed under, or leaves a report without its trace. That trusts Stet's store.
+  the one it's filed under, or leaves a report without its trace. A failed check is on record only
+  while its trace waits, and isn't forgotten before the wait ends. That trusts Stet's store.
 
 Checked on every change to the data, and not proved: only a team's members change its rule sets and
 traces, apart from its keys' uploads. People join only by invitation, a team keeps an owner, a rule
@@ -137,6 +142,8 @@ set outlasts its traces, and the quotas on teams, members, rule sets and traces 
 
 Also only tested:
 - An accepted trace gets its report, through crashes, power losses and a failing disk.
+- A trace gets its `problem` when a check fails, and not for being queued or for a restart.
+  test/damaged.py tries that on the built server.
 - One team's flood, of short checks or long ones, doesn't stall another team's trace. Nor do
   its rule sets, traces and reports use up the server's memory, which test/memory.py tries.
 - Deleting a trace frees its worker.
@@ -144,9 +151,9 @@ Also only tested:
   or checked anything. How long a reply takes isn't compared.
 - The largest rule set, the widest trace and a 1 GiB trace work, which test/largest.py runs through
   the built server.
-- The page logs in, uploads, follows a check, reaches every trace, shows its report and downloads the
-  spreadsheet. After a lost or late reply, its lists come right by themselves. test/page.sh runs its
-  script against the built server, in a small stand-in for a browser. That needs Node.js 20 or later
-  as the command `nodejs`, and is skipped without it.
+- The page logs in, uploads, follows a check, says when one has failed, reaches every trace, shows
+  its report and downloads the spreadsheet. After a lost or late reply, its lists come right by
+  themselves. test/page.sh runs its script against the built server, in a small stand-in for a
+  browser. That needs Node.js 20 or later as the command `nodejs`, and is skipped without it.
 
 Not tested: how the page looks, or anything else that takes a real browser.
