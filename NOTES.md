@@ -1,7 +1,10 @@
 # Notes
 
 ## Open questions
-None.
+- Should the 1 MiB limit on a line hold for dumps? The ticket says that size limits are as for CSV,
+  so it does, and a large dump that's written on one line is unreadable.
+- Is an `event` made of bits? It has no level between its triggers, so it's refused as a clock or a
+  rule's signal, as a `real` or a `string` is.
 
 ## Rules that must always hold
 1. The violation that I'm shown for a rule is the earliest: the rule fails at that cycle, and at no
@@ -16,9 +19,27 @@ None.
    that cycle.
 9. A saved report keeps its findings, even if the rules have changed their meaning since. A rule set
    that was saved without a grace has a grace of 0.
+10. My dump gets just the findings that a CSV trace of its sampled levels would, in whatever order
+    different signals change within one time.
+11. The time that I'm shown is that of the violating cycle's own edge.
+12. A CSV trace's report and spreadsheet have no times, and no clock or scope.
+13. A dump that's within the size limits gets its verdict, however many cycles it has.
 
 ## Other rules
-- Traces are CSV for now. A VCD or FSDB dump has to be sampled on its clock first.
+- A trace is a VCD dump if its upload names a clock, and otherwise CSV, whatever it's called. The
+  page sends the clock and scope only with a file whose name ends in `.vcd`, and asks for a clock.
+- A CSV trace needs a clock if its first character, after any blank space, is `$`.
+- A dump is malformed if it has any of these:
+  - a timescale other than 1, 10 or 100 of `s`, `ms`, `us`, `ns`, `ps` or `fs`, or a second one;
+  - an `$upscope` with no scope, or a declaration with words missing, left over or more than 16;
+  - after its header, a section other than `$comment`, `$dumpvars`, `$dumpall`, `$dumpon` and
+    `$dumpoff`, or a time within one of the last four;
+  - a value for a code that wasn't declared. So that a header of any size fits in memory, that may
+    be missed if the dump has codes of over three characters. The value is then ignored;
+  - for the clock or a rule's signal, a value with no bits or more than were declared, or two
+    widths for its code.
+- A dump's header may have sections that aren't in the standard, which are skipped, and may leave
+  scopes open. Every signal is `x` after a `$dumpoff` section, whatever values it lists.
 - An `x` or a `z` is neither asserted nor released, and it's never quiet.
 - A line's start-up is the cycles before it's first asserted or released. Its outputs aren't checked
   then, and coming out of start-up isn't leaving reset. Those cycles don't count as held or released.
@@ -39,7 +60,8 @@ None.
 - A trace may begin with a line released, as long as the line is reset later.
 - Eight traces are checked at a time, at most two of them for one team, and teams take turns. A
   team's urgent trace does wait behind that same team's backlog. Deleting a trace stops its check.
-- In the spreadsheet, a cycle of over 11 digits has a `'` before it, so that it isn't rounded.
+- In the spreadsheet, a cycle of over 11 digits has a `'` before it, so that it isn't rounded. So
+  does such a time, if it has no unit.
 - A check that fails because of the machine is tried again, and its trace stays `waiting`. That
   includes a file that's damaged or missing on the disk, until it's restored. From the first failed
   try until it's checked, the trace has a `problem`, which the page shows and which names no path.
