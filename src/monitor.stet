@@ -1,8 +1,9 @@
-// Follows one rule through a trace, a cycle at a time, in constant memory.
+// Follows one rule through a trace, a cycle or a wave at a time, in constant memory.
 import ./rule {
   Level, Line, Rule, Sample, breaks_at, fails_at, is_asserted, is_past_start_up, is_released,
 }
-import ./rule_set { Bit }
+import ./rule_set { Bit, Output }
+import ./wave { Cycles, Wave, WaveSize, first_cycles, following, run_at_end, wave_cycles }
 
 type Phase = asserted | released | unknown
 
@@ -117,6 +118,79 @@ fn Monitor.is_broken_by(self, next: Sample) -> Bool {
       @unreleased_with(next) > output.grace and next.second != quiet
     }
   }
+}
+
+// Observes the first `count` cycles of two waves. A dump can have tens of millions of cycles, which
+// is too many for each rule to take one at a time.
+pub fn Monitor.observe_waves(edit self, line: Wave, second: Wave, count: WaveSize) {
+  if count == wave_cycles and @is_uneventful(line, second) {
+    @pass_over(line, second)
+  } else {
+    for at in 0..count {
+      @observe(Sample { line: line.level(at), second: second.level(at) })
+    }
+  }
+}
+
+// Returns true only if the line's start-up doesn't end in these waves, and the rule doesn't first
+// break in them. Only a hold rule can get false again and again, and a rule set has few of those.
+fn Monitor.is_uneventful(self, line: Wave, second: Wave) -> Bool {
+  last = @last else return line.known == 0
+  if @first_break is not none { return true }
+  active = @rule.line.active
+  match @rule.demand {
+    :hold(_) => exits(active, last.line, line) == 0
+    :deassert => true
+    :after(earlier) => {
+      released = second.cycles_opposite(earlier.active)
+      was_released = following(released, phase_of(earlier.active, last.second) is :released)
+      has_gone_first = if @was_earlier_asserted { released & was_released } else { 0 }
+      (exits(active, last.line, line) & ~has_gone_first) == 0
+    }
+    :quiet(output) => stays_quiet(output, @unreleased, line.cycles_opposite(active), second)
+  }
+}
+
+// The cycles at which a line leaves reset. `before` is its level in the cycle before the wave.
+fn exits(active: Bit, before: Level, line: Wave) -> Cycles {
+  (asserted, released) = (line.cycles_at(active), line.cycles_opposite(active))
+  was_asserted = following(asserted, phase_of(active, before) is :asserted)
+  was_released = following(released, phase_of(active, before) is :released)
+  (was_asserted & ~asserted) | (released & ~was_released)
+}
+
+// Whether the output is noisy only while its line is released, or within its grace. The line had
+// been `unreleased` for that many cycles before the wave.
+fn stays_quiet(output: Output, unreleased: Size, released: Cycles, levels: Wave) -> Bool {
+  grace_left = (output.grace - unreleased).clamp(0, wave_cycles)
+  var unexcused = ~levels.cycles_at(output.level) & ~first_cycles(grace_left)
+  for delay in 0..min(output.grace + 1, wave_cycles) {
+    unexcused &= ~(released <<% delay)
+    if unexcused == 0 { return true }
+  }
+
+  false
+}
+
+fn Monitor.pass_over(edit self, line: Wave, second: Wave) {
+  active = @rule.line.active
+  match @rule.demand {
+    :hold(_) => {
+      @held = run_at_end(line.cycles_at(active), @held)
+      if line.cycles_at(active) != 0 { @was_asserted = true }
+    }
+    :deassert => {}
+    :after(earlier) => if second.cycles_at(earlier.active) != 0 { @was_earlier_asserted = true }
+    :quiet(_) => if @last is not none {
+      @unreleased = run_at_end(~line.cycles_opposite(active), @unreleased)
+    }
+  }
+
+  if @last is not none {
+    @last = Sample { line: line.level(wave_cycles - 1), second: second.level(wave_cycles - 1) }
+  }
+
+  @cycles += wave_cycles
 }
 
 // The first cycle at which the rule fails if the trace ends here, counting from 0.

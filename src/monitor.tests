@@ -1,5 +1,5 @@
 import ./rule { Demand }
-import ./rule_set { GraceCycles, HoldCycles, Output }
+import ./rule_set { GraceCycles, HoldCycles }
 
 table level_of(wave: u8) -> Level {
   '0'  => :low
@@ -113,4 +113,69 @@ test "each reset has its own grace, but an unknown value doesn't start another" 
   expect first_in(quiet, "00x001", "101000") == 2
   expect first_in(quiet, "00x001", "100100") == 3
   expect first_in(quiet, "1x0001", "111000") == 2  // The stretch began at the x.
+}
+
+fn wave_of(levels: [Level]) -> Wave {
+  var packed = Wave.steady(:other)
+  for at, level in levels { packed = packed.changed(at, level) }
+  packed
+}
+
+fn Monitor.state(self) -> (Size, Sample?, Size, Size, Bool, Bool, Size?) {
+  (@cycles, @last, @held, @unreleased, @was_asserted, @was_earlier_asserted, @first_break)
+}
+
+// Expects a monitor that's given waves to keep in step with one that's given each cycle.
+fn expect_waves_to_agree(rule: Rule, samples: [Sample]) {
+  var by_cycles = Monitor(rule), by_waves = Monitor(rule)
+  for chunk in samples.chunks(wave_cycles) {
+    for sample in chunk { by_cycles.observe(sample) }
+    (line, second) = (chunk.map(sample => sample.line), chunk.map(sample => sample.second))
+    by_waves.observe_waves(wave_of(line), wave_of(second), chunk.size)
+    expect by_waves.state() == by_cycles.state()
+  }
+}
+
+// Runs of these lengths end on, and to either side of, the ends of waves.
+table Length | cycles: Int {
+  one        | 1
+  two        | 2
+  nearly     | 63
+  whole      | 64
+  over       | 65
+  long       | 130
+}
+
+test "waves leave a monitor just as their cycles would" (
+  runs: List<(Sample, Length)>,
+  active: Bit,
+  level: Bit,
+  length: Length,
+) {
+  demand: Demand = each(
+    :hold(length.cycles),
+    :deassert,
+    :after(Line { signal: "power", active: level }),
+    :quiet(Output { signal: "tx", level, grace: length.cycles - 1 }),
+  )
+
+  samples = runs.flat_map(((sample, run)) => List.filled(run.cycles, sample))
+  expect_waves_to_agree(Rule { line: Line { signal: "rst", active }, demand }, samples)
+}
+
+test "a grace is exact wherever in a wave it begins and ends" {
+  set_time_limit(120s)
+  grace: GraceCycles = each(0, 1, 62, 63, 64, 65, 130)
+  quiet: Demand = :quiet(Output { signal: "tx", grace })
+  for start in wave_cycles..=2 * wave_cycles {
+    for noisy in [grace, grace + 1] {
+      samples = List.filled(start, Sample { line: :high, second: :high })
+        + List.filled(noisy, Sample { line: :low, second: :high })
+        + List.filled(wave_cycles, Sample { line: :low, second: :low })
+      expect_waves_to_agree(
+        Rule { line: Line { signal: "rst", active: :low }, demand: quiet },
+        samples,
+      )
+    }
+  }
 }
