@@ -2,6 +2,7 @@
 import ./monitor { Monitor }
 import ./rule { Level, Rule, Sample, fails_at, is_first_violation, second_of }
 import ./rule_set { max_cycle }
+import ./wave { Wave, WaveSize }
 
 pub type Cycle = Int where 0 <= it <= max_cycle
 
@@ -100,6 +101,20 @@ pub fn Checker.add(edit self, row: [Level]) {
   @cycles += 1
   @rows = proof_only(@rows + [copy row])
 }
+
+// Adds the next `count` cycles, from a wave for each signal.
+pub fn Checker.add_waves(edit self, waves: [Wave], count: WaveSize) {
+  require waves.size == @signals.size
+
+  for edit probe in @probes {
+    probe.monitor.observe_waves(waves[probe.line_at], waves[probe.second_at], count)
+  }
+
+  @cycles += count
+}
+
+// The cycle, counting from 0, at which the rule in place `index` has first broken so far.
+pub fn Checker.first_break(self, index: Size) -> Size? { @probes[index].monitor.first_break }
 
 // Whether the rule in place `index` fails at this cycle, by the trace's own numbers.
 spec fn Checker.fails_in(self, index: Int, cycle: Int) -> Bool {

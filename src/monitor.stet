@@ -29,7 +29,7 @@ pub type Monitor {
   unreleased: Size = 0,  // how many of the latest cycles after start-up didn't have it released
   was_asserted: Bool = false,
   was_earlier_asserted: Bool = false,
-  first_break: Size? = none,
+  pub readonly first_break: Size? = none,
 }
   claim @cycles == @seen.size
   claim @last == if is_past_start_up(@seen, @cycles - 1) { @seen.last() } else { none }
