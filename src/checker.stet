@@ -7,7 +7,13 @@ import ./wave { Wave, WaveSize }
 pub type Cycle = Int where 0 <= it <= max_cycle
 
 // `first_violations` has an entry for each rule, which is none if the rule held.
-pub data Findings { first_cycle: Cycle, last_cycle: Cycle, first_violations: List<Cycle?> }
+// Only a dump has `times`, which has the time of each of those cycles.
+pub data Findings {
+  first_cycle: Cycle,
+  last_cycle: Cycle,
+  first_violations: List<Cycle?>,
+  times: List<Text?>? = none,
+}
 
 pub fn Findings.is_clean(self) -> Bool { @first_violations.all(cycle => cycle is none) }
 

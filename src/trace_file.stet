@@ -13,7 +13,7 @@ import ./trace_format {
 
 part proofs/trace_file
 
-const max_line_bytes = 1 << 20
+pub const max_line_bytes = 1 << 20
 
 pub type Problem =
   | line_too_long
@@ -242,7 +242,7 @@ fn Body.new(rules: [Rule], signals: [Text], first_cycle: Cycle) -> Body {
   }
 }
 
-fn signals_named_by(rules: [Rule]) -> Set<Text> {
+pub fn signals_named_by(rules: [Rule]) -> Set<Text> {
   claim every signal: Text { result.has(signal) == is_named(rules, signal) }
 
   var named = Set<Text>()

@@ -30,7 +30,9 @@ pub fn Wave.changed(self, start: WaveSize, level: Level) -> Wave {
   Wave { known: (@known & kept) | (rest.known & ~kept), high: (@high & kept) | (rest.high & ~kept) }
 }
 
-pub fn Wave.cycles_at(self, bit: Bit) -> Cycles { @known & if bit is :high { @high } else { ~@high } }
+pub fn Wave.cycles_at(self, bit: Bit) -> Cycles {
+  @known & if bit is :high { @high } else { ~@high }
+}
 
 pub fn Wave.cycles_opposite(self, bit: Bit) -> Cycles { @known & ~@cycles_at(bit) }
 
