@@ -16,6 +16,8 @@ import server/saved_state { Tx }
 import server/store
 import ./access
 import ./checker { Findings }
+import ./dump_file
+import ./dump_problem
 import ./rule { Rule, rules_of }
 import ./state { database, FailedCheck, Outcome, State, Trace }
 import ./trace_file { Reader, Unreadable }
@@ -83,9 +85,10 @@ fn note_failure(key: TraceKey) {
 // Returns none if the trace has been deleted.
 fn check(job: jobs.Job<TraceKey>) -> Outcome? {
   (trace, rule_set) = try store.read_state(database.state(), state => access.inputs_of(state, job))
-  check_file(job.value, rules_of(rule_set), trace.file) catch e {
+  check_file(job.value, rules_of(rule_set), trace) catch e {
     match e {
       Unreadable(why) => :unreadable(why.message())
+      dump_problem.Unreadable(why) => :unreadable(why.message())
       Deleted(_) => return none
       error.Error(failure) => fail failure
     }
@@ -94,17 +97,26 @@ fn check(job: jobs.Job<TraceKey>) -> Outcome? {
 
 type Deleted {}
 
+fn check_file(key: TraceKey, take rules: List<Rule>, trace: Trace) -> Outcome {
+  if trace.sampling is some(sampling) {
+    var reading = DumpReading { reader: dump_file.Reader(rules, sampling.clock, sampling.scope) }
+    read_file(key, trace.file, chunk => reading.add(chunk))
+    :checked(reading.finish())
+  } else {
+    var reading = Reading { reader: Reader(rules) }
+    read_file(key, trace.file, chunk => reading.add(chunk))
+    :checked(reading.finish())
+  }
+}
+
 // server/attachments can only send a file to a client, so this reads it through server/blobs, which
 // stores it.
-fn check_file(key: TraceKey, take rules: List<Rule>, file: attachments.File) -> Outcome {
-  var reading = Reading { reader: Reader(rules) }
+fn read_file<E>(key: TraceKey, file: attachments.File, add: fn([u8]) fails E) {
   blobs.read(database.upload_folder(), file.blob, 0, file.blob.size, chunk => {
     // A check can take minutes, and the team's next trace may be waiting for this worker.
     if not store.read_state(database.state(), state => key.is_in(state)) { fail Deleted {} }
-    reading.add(chunk)
+    add(chunk)
   })
-
-  :checked(reading.finish())
 }
 
 // A reader, and the bytes that it hasn't been given yet.
@@ -130,9 +142,22 @@ fn Reading.finish(self) -> Findings {
   on_helper_thread(() => @reader.after(@batch).finish())
 }
 
+// The same, for a dump.
+type DumpReading { reader: dump_file.Reader, batch: List<u8> = [] }
+
+fn DumpReading.add(edit self, chunk: [u8]) {
+  @batch.extend(chunk)
+  if @batch.size >= batch_bytes {
+    @reader = on_helper_thread(() => @reader.after(@batch))
+    @batch.clear()
+  }
+}
+
+fn DumpReading.finish(self) -> Findings { on_helper_thread(() => @reader.after(@batch).finish()) }
+
 // All of a check's work goes through here, so that the core goes on serving requests.
-fn on_helper_thread<T: Copy + Owned>(
-  work: pure fn() -> T fails Unreadable allowing tasks.Pauses,
+fn on_helper_thread<T: Copy + Owned, E: Copy>(
+  work: pure fn() -> T fails E allowing tasks.Pauses,
 ) -> T {
   cores.compute(work) else fail error.unavailable("the check was interrupted")
 }

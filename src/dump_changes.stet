@@ -107,7 +107,7 @@ fn Changes.add_keyword(edit self, keyword: [u8]) {
 pub fn Changes.finish(self) -> Findings {
   if @value is not none { fail Problem.cut_short("a value change") }
   if @section is not none or @is_in_comment { fail Problem.cut_short("a section") }
-  found = @sampler.finish() catch fault { fail @problem_with_clock(fault) }
+  found = (copy @sampler).finish() catch fault { fail @problem_with_clock(fault) }
   times = found.times.map(time => time.map(it => time_text(it, @definitions.timescale)))
   Findings { ..found.findings, times }
 }

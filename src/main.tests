@@ -10,6 +10,7 @@ import server/scenarios {
   write_file,
 }
 import server/two_worlds
+import ./dump_file { sample_dump }
 import ./slow_reads { SlowReads, long_check, small_file_bytes }
 
 fn with_server(scenario: fn()) { scenarios.run(main, scenario) }
@@ -600,6 +601,75 @@ test "a signal's name can't run as a formula in the spreadsheet" with scenarios 
   })
 }
 
+fn upload_dump(
+  client: TestClient,
+  rules: Str,
+  dump: Str,
+  query: Str = "clock=clk&scope=tb",
+) -> Reply {
+  client.post("{rules}/traces?{query}", dump, :text)
+}
+
+// Returns the new trace's path.
+fn add_dump(client: TestClient, rules: Str, dump: Str, query: Str = "clock=clk&scope=tb") -> Text {
+  "{rules.cut_text("/rule-sets/").0}/traces/{upload_dump(client, rules, dump, query).text_at("id")}"
+}
+
+// `sample_dump` is clean by these, and fails the hold of `tx_resets`.
+const dump_resets = tx_resets.replace("3", "2")
+
+test "an upload with a clock is checked as a dump, and is shown with its clock and scope"
+    with scenarios {
+  with_server(() => {
+    ann = sign_up("ann")
+    team = found_team(ann)
+    trace = add_dump(ann, add_rules(ann, team, dump_resets), sample_dump)
+    power_loss()
+    start([])
+    report = report_for(ann, trace)
+    expect report.text_at("verdict") == "clean" and report.text_at("name") == "trace.vcd"
+    expect report.int_at("first_cycle") == 0 and report.int_at("last_cycle") == 2
+    expect report.text_at("clock") == "clk" and report.text_at("scope") == "tb"
+    list = ann.get("{team}/traces")
+    expect list.text_at("traces.0.clock") == "clk" and list.text_at("traces.0.scope") == "tb"
+    expect ann.get("{trace}/file").body == sample_dump
+
+    in_full = add_rules(ann, team, dump_resets.replace("rst", "tb.rst").replace("tx", "tb.tx"))
+    unscoped = report_for(ann, add_dump(ann, in_full, sample_dump, "clock=tb.clk&name=run.csv"))
+    expect unscoped.text_at("verdict") == "clean" and unscoped.text_at("name") == "run.csv"
+    expect not unscoped.contains("scope")
+  })
+}
+
+test "a clock or a scope that's empty or too long is refused, and so is a scope alone"
+    with scenarios {
+  with_server(() => {
+    ann = sign_up("ann")
+    team = found_team(ann)
+    (rules, longest) = (add_rules(ann, team, dump_resets), "n".repeat(200))
+    empty: List<Text> = ["clock=", "clock=clk&scope=", "clock=&scope=", "scope=", "name="]
+    for query in empty + ["scope=tb", "clock={longest}n", "clock=clk&scope={longest}n"] {
+      expect upload_dump(ann, rules, sample_dump, query).status() == 400
+    }
+
+    expect ann.get("{team}/traces").int_at("traces.size") == 0
+    expect upload_dump(ann, rules, sample_dump, "clock={longest}&scope={longest}").status() == 202
+    expect upload_dump(ann, rules, sample_dump, "").text_at("name") == "trace.csv"
+  })
+}
+
+test "a dump that's unreadable says why, and has no results" with scenarios {
+  with_server(() => {
+    ann = sign_up("ann")
+    rules = add_rules(ann, found_team(ann), dump_resets)
+    trace = add_dump(ann, rules, sample_dump.replace("#20", "#12"))
+    report = report_for(ann, trace)
+    expect report.text_at("verdict") == "unreadable" and not report.contains("rules")
+    expect report.text_at("problem") == "on line 12, the time goes backwards"
+    expect sheet_for(ann, trace).status() == 409
+  })
+}
+
 test "a trace can be deleted while it's being checked" with scenarios {
   with_server(() => {
     ann = sign_up("ann")
@@ -783,6 +853,9 @@ fn set_up_customer(name: Str) -> Customer {
   // A leak is recognized by the customer's name, so that's the name of a signal that breaks a rule.
   rules = add_rules(owner, team, soc_resets.replace("tx", name))
   _ = report_for(owner, add_trace(owner, rules, bad_trace.replace("tx", name)))
+  dump = sample_dump.replace("tb", name).replace("tx", name).replace("b0 #", "b1 #")
+  dump_rules = add_rules(owner, team, dump_resets.replace("tx", name))
+  _ = report_for(owner, add_dump(owner, dump_rules, dump, "name={name}.vcd&clock=clk&scope={name}"))
   (key, spare_key) = (make_key(owner, team), make_key(owner, team))
   revoke_spare_key = owner.new_request("DELETE", "{team}/keys/{spare_key.text_at("id")}", "")
   Customer {

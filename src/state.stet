@@ -14,7 +14,7 @@ pub const max_rule_sets = 1_000
 pub const max_traces = 50_000
 pub const max_bytes_per_team = 100 << 30
 
-// What people call a team, a rule set or a trace.
+// What people call a team, a rule set, a trace, a clock or a scope.
 pub type Name = Text where 1 <= it.size <= 200
 
 pub data Team { name: Name, founder: Text }
@@ -46,7 +46,17 @@ pub InvitationIndexes is store.Indexes<[u8; 32], Invitation> {
 
 pub data SavedRuleSet { name: Name, saved_at: Moment, rule_set: RuleSet }
 
-pub data Trace { name: Name, rule_set: Text, uploaded_at: Moment, file: attachments.File }
+// The clock that a VCD dump is sampled on, and the scope that names are looked up in.
+pub data Sampling { clock: Name, scope: Name? }
+
+pub data Trace {
+  name: Name,
+  rule_set: Text,
+  uploaded_at: Moment,
+  file: attachments.File,
+  sampling: Sampling? = none,  // none for CSV
+}
+
 pub data TraceIndexes { rule_set: store.Index<(Text, Text)> }
 
 pub TraceIndexes is store.Indexes<(Text, Text), Private<Trace>> {

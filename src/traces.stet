@@ -13,7 +13,7 @@ import ./checker { Findings }
 import ./checks
 import ./paging { Wanted }
 import ./report { RuleResult, Verdict }
-import ./state { database, Name, Outcome, State, Trace }
+import ./state { database, Name, Outcome, Sampling, State, Trace }
 
 const max_trace_bytes = 1 << 30
 
@@ -32,12 +32,24 @@ pub fn add_routes(edit router: http.Router<Text>) {
   router.write("DELETE /teams/:team/traces/:id", delete)
 }
 
-data Label is http.Query { name: Name = "trace.csv" }
+// A clock makes the upload a VCD dump.
+data Label { name: Name?, clock: Name?, scope: Name? }
+  where scope is none or clock is not none, "a scope needs a clock"
+
+Label is http.Query { null_is_none = false }
+
+fn Label.trace(self, rule_set: Str, uploaded_at: Moment, file: attachments.File) -> Trace {
+  sampling = @clock.map(clock => Sampling { clock, scope: @scope })
+  name = @name else if sampling is none { "trace.csv" } else { "trace.vcd" }
+  Trace { name, rule_set, uploaded_at, file, sampling }
+}
 
 data TraceSummary is Json {
   id: Text,
   name: Text,
   rule_set: Text,
+  clock: Text?,
+  scope: Text?,
   uploaded_at: Moment,
   bytes: Int,
   verdict: Verdict,
@@ -51,6 +63,8 @@ fn summary(id: Str, trace: Trace, outcome: Outcome?, problem: Str?) -> TraceSumm
     id,
     name: trace.name,
     rule_set: trace.rule_set,
+    clock: trace.sampling?.clock,
+    scope: trace.sampling?.scope,
     uploaded_at: trace.uploaded_at,
     bytes: trace.file.blob.size,
     verdict: report.verdict(outcome),
@@ -100,7 +114,7 @@ fn upload(
     },
     (state, tx, file) => {
       trace_id = tx.new_id()
-      trace = Trace { name: label.name, rule_set: id, uploaded_at: tx.now, file }
+      trace = label.trace(id, tx.now, file)
       state.traces.insert((team, trace_id), Private(team, trace))
       checks.request(edit tx, team, trace_id)
       Accepted(summary(trace_id, trace, outcome: none, problem: none)).respond()
@@ -163,7 +177,8 @@ fn download_violations(caller: SignedIn<Text>, request: Request, team: Str, id: 
 fn download(caller: SignedIn<Text>, edit out: http.Stream, request: Request, team: Str, id: Str) {
   trace =
     access.read(request, caller, team, :see_traces, (state, viewer) => find(state, viewer, id))
-  attachments.send(request, database.upload_folder(), trace.file, "text/csv", trace.name, edit out)
+  media_type = if trace.sampling is none { "text/csv" } else { "text/plain" }
+  attachments.send(request, database.upload_folder(), trace.file, media_type, trace.name, edit out)
 }
 
 // The file is freed along with the row.
