@@ -658,6 +658,54 @@ test "a clock or a scope that's empty or too long is refused, and so is a scope 
   })
 }
 
+test "a dump's report and spreadsheet give the time of each violation" with scenarios {
+  with_server(() => {
+    ann = sign_up("ann")
+    team = found_team(ann)
+    rules = add_rules(ann, team, tx_resets)
+    trace = add_dump(ann, rules, sample_dump.replace("#15", "#12 b101 #\n#15"))
+    report = report_for(ann, trace)
+    expect List.filled_by(3, at => report.json_at("rules.{at}.time"))
+      == [`"25 ns"`, "null", `"15 ns"`]
+
+    heading = "first_violation,kind,reset,other_signal,rule,time"
+    expect sheet_for(ann, trace).body.lines() == [
+      heading,
+      "1,quiet,rst,tx,tx is low while rst is asserted,15 ns",
+      "2,hold,rst,,rst is held for at least 3 cycles,25 ns",
+    ]
+
+    clean = add_dump(ann, add_rules(ann, team, dump_resets), sample_dump)
+    expect sheet_for(ann, clean).body.lines() == [heading]
+  })
+}
+
+test "a spreadsheet keeps a time exact, however long it is" with scenarios {
+  with_server(() => {
+    ann = sign_up("ann")
+    rules = add_rules(ann, found_team(ann), tx_resets)
+    for (timescale, time, cell) in [
+      ("$timescale 100 fs $end", "9223372036854775807", "922337203685477580700 fs"),
+      ("", "9223372036854775807", `"'9223372036854775807"`),
+      ("", "25", "25"),
+    ] {
+      dump = sample_dump.replace("$timescale 1 ns $end", timescale).replace("25", time)
+      expect sheet_for(ann, add_dump(ann, rules, dump)).body.lines()[1].cut_last(',').1 == cell
+    }
+  })
+}
+
+test "a CSV trace's report has no times, clock or scope" with scenarios {
+  with_server(() => {
+    ann = sign_up("ann")
+    report = report_for(ann, add_trace(ann, add_rules(ann, found_team(ann)), bad_trace))
+    expect not ["time", "clock", "scope"].any(field => report.contains(field))
+    expect report.json_at("rules.0")
+      == `{"kind":"hold","reset":"por_n","other_signal":null,`
+        + `"rule":"por_n is held for at least 2 cycles","first_violation":null}`
+  })
+}
+
 test "a dump that's unreadable says why, and has no results" with scenarios {
   with_server(() => {
     ann = sign_up("ann")

@@ -1,5 +1,6 @@
 // What a team is shown about a trace's check.
 import csv
+import format
 import json { Json }
 import ./checker { Findings }
 import ./rule { Rule, asks_for, fails_at, is_first_violation, rules_of }
@@ -23,12 +24,16 @@ pub fn verdict(outcome: Outcome?) -> Verdict {
 
 pub type Kind = hold | deassert | order | quiet
 
+// A CSV trace's result leaves `time` out, and a dump's has null if the rule held.
+pub data Timing is Json { time: Text?? }
+
 pub data RuleResult {
   kind: Kind,
   reset: Text,
   other_signal: Text?,
   rule: Text,
   first_violation: Int?,
+  timing: format.Flat<Timing>,
 }
 
 pub RuleResult is Json { writes_null = true }
@@ -51,10 +56,13 @@ pub fn results(rule_set: RuleSet, findings: Findings) -> List<RuleResult> {
 
   rules = rules_of(rule_set)
   if rules.size != findings.first_violations.size { panic("the findings are for other rules") }
-  List.filled_by(rules.size, at => result_of(rules[at], findings.first_violations[at]))
+  List.filled_by(rules.size, at => {
+    timing = Timing { time: if findings.times is some(times) { some(times[at]) } else { none } }
+    result_of(rules[at], findings.first_violations[at], timing)
+  })
 }
 
-fn result_of(rule: Rule, first_violation: Int?) -> RuleResult {
+fn result_of(rule: Rule, first_violation: Int?, take timing: Timing) -> RuleResult {
   kind: Kind = match rule.demand {
     :hold(_) => :hold
     :deassert => :deassert
@@ -68,6 +76,7 @@ fn result_of(rule: Rule, first_violation: Int?) -> RuleResult {
     other_signal: rule.other_signal(),
     rule: wording(rule),
     first_violation,
+    timing: format.Flat(timing),
   }
 }
 
@@ -99,12 +108,23 @@ fn violations(results: [RuleResult]) -> List<(Int, RuleResult)> {
   violated.sorted_by(violation => violation.0)
 }
 
-pub fn violations_sheet(results: [RuleResult]) -> csv.Writer {
-  // In a :general column, a spreadsheet would round a cycle of over 11 digits.
-  var sheet = csv.Writer.for_people(',', [:words, :words, :words, :words, :words])
-  sheet.write_row(["first_violation", "kind", "reset", "other_signal", "rule"])
+pub fn violations_sheet(results: [RuleResult], has_times: Bool) -> csv.Writer {
+  var headings: List<Text> = ["first_violation", "kind", "reset", "other_signal", "rule"]
+  if has_times { headings.push("time") }
+
+  // In a :general column, a spreadsheet would round a number of over 11 digits.
+  var sheet = csv.Writer.for_people(',', List.filled(headings.size, csv.ColumnFormat.words))
+  sheet.write_row(headings)
   for (cycle, each) in violations(results) {
-    sheet.write_row(["{cycle}", each.kind.name, each.reset, each.other_signal else "", each.rule])
+    var cells: List<Text> = [
+      "{cycle}",
+      each.kind.name,
+      each.reset,
+      each.other_signal else "",
+      each.rule,
+    ]
+    if each.timing.value.time is some(some(time)) { cells.push(time) }
+    sheet.write_row(cells)
   }
 
   sheet

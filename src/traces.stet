@@ -169,7 +169,8 @@ fn download_violations(caller: SignedIn<Text>, request: Request, team: Str, id: 
     // An empty sheet would look like a clean trace.
     some(:checked(findings)) = outcome_of(state, viewer, id)
       else fail error.conflict("the trace is waiting or unreadable", code: "not_checked")
-    sheet = report.violations_sheet(results_of(state, viewer, trace, findings))
+    results = results_of(state, viewer, trace, findings)
+    sheet = report.violations_sheet(results, has_times: findings.times is not none)
     sheets.download("violations-{id}.csv", sheet)
   })
 }
