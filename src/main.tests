@@ -715,6 +715,10 @@ test "a dump that's unreadable says why, and has no results" with scenarios {
     expect report.text_at("verdict") == "unreadable" and not report.contains("rules")
     expect report.text_at("problem") == "on line 12, the time goes backwards"
     expect sheet_for(ann, trace).status() == 409
+
+    as_csv = report_for(ann, add_dump(ann, rules, sample_dump, query: ""))
+    expect as_csv.text_at("verdict") == "unreadable"
+    expect as_csv.text_at("problem").contains("needs a clock")
   })
 }
 

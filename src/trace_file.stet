@@ -18,6 +18,7 @@ pub const max_line_bytes = 1 << 20
 pub type Problem =
   | line_too_long
   | bad_header
+  | needs_clock
   | repeated_signal(Text)
   | missing_signal(Text)
   | wrong_width(Size)  // the number of cells that a row should have
@@ -32,6 +33,7 @@ pub fn Unreadable.message(self) -> Text {
   match @problem {
     :line_too_long => "line {@line} is longer than 1 MiB"
     :bad_header => "line {@line} should be a CSV header whose first column is named cycle"
+    :needs_clock => "this looks like a VCD dump, which needs a clock, so upload it with ?clock=NAME"
     :repeated_signal(name) => "the header has more than one column for {name}"
     :missing_signal(name) => "the header has no column for {name}"
     :wrong_width(cells) => "line {@line} should have {cells} cells, as the header does"
@@ -124,7 +126,10 @@ pub fn Reader.after(take self, piece: [u8]) -> Reader {
     end = rest.find_or_end('\n')
     proof first_line_ends(unfinished_line, rest)
     proof a_bad_line_is_final(rules, file, progress.lines.size)
-    if unfinished_line.size + end > max_line_bytes { fail progress.unreadable(:line_too_long) }
+    if unfinished_line.size + end > max_line_bytes {
+      fail progress.refusal(unfinished_line + rest[..end], :line_too_long)
+    }
+
     if end == rest.size { break }
     if unfinished_line.is_empty() {
       progress.add_line(rest[..end], rules)
@@ -162,6 +167,12 @@ fn Progress.unreadable(self, take problem: Problem) -> Unreadable {
   Unreadable { line: @line_number, problem }
 }
 
+// Whatever is wrong with a dump's first line, it's more use to be told that it isn't CSV.
+fn Progress.refusal(self, line: [u8], take problem: Problem) -> Unreadable {
+  is_dump = @stage is :before_header and line.trim().starts_with("$")
+  @unreadable(if is_dump { :needs_clock } else { problem })
+}
+
 fn Progress.add_line(edit self, line: [u8], rules: [Rule]) {
   proved require @is_sound(rules) and line.size <= max_line_bytes
   claim succeeds == is_good_start(rules, filled(old @lines + [copy line]))
@@ -171,7 +182,7 @@ fn Progress.add_line(edit self, line: [u8], rules: [Rule]) {
   cells = line.trim()
   if not cells.is_empty() {
     @stage.add_line(cells, rules, proof_only(filled(@lines))) catch problem {
-      fail @unreadable(problem)
+      fail @refusal(line, problem)
     }
   }
 

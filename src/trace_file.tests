@@ -103,8 +103,19 @@ test "a bus is quiet only if all of its digits are zero" {
 test "a header has to name each of the rules' signals once" {
   expect problem_in("cycle,rst_n\n0,0") == "the header has no column for tx"
   expect problem_in("cycle,tx,rst_n,tx\n0,0,0,1") == "the header has more than one column for tx"
-  expect problem_in(each("time,rst_n,tx\n0,0,0", "0,0,0", "cycle,\"rst_n,tx", "$date today $end"))
+  expect problem_in(each("time,rst_n,tx\n0,0,0", "0,0,0", "cycle,\"rst_n,tx"))
     == "line 1 should be a CSV header whose first column is named cycle"
+}
+
+test "a file that begins with $ is told that a dump needs a clock" {
+  expect problem_in(each("$date today $end", "\n  $date\n$end", "$"))
+    == "this looks like a VCD dump, which needs a clock, so upload it with ?clock=NAME"
+  expect read_in_pieces("$date".repeat(1 << 18), 4_096) fails Unreadable {
+    problem: :needs_clock,
+    ..,
+  }
+
+  expect problem_in("cycle,rst_n,tx\n$end").starts_with("line 2 should begin with a cycle")
 }
 
 test "a trace with no cycles isn't clean" {
