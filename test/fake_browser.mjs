@@ -7,7 +7,7 @@ import vm from "node:vm"
 class Element {
   children = []
   parent = null
-  id = ""; src = ""; href = ""; download = ""
+  id = ""; src = ""; href = ""; download = ""; accept = ""
   hidden = false; disabled = false; required = false
   onclick = null; onchange = null; onsubmit = null
   files = []

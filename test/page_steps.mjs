@@ -106,6 +106,61 @@ async function aMemberUploadsTracesAndReadsTheirReports() {
   assert.deepEqual(traces.map(trace => trace.bytes), [badTrace.length, 0, cleanTrace.length])
 }
 
+const noisyDump = `$timescale 1 ns $end
+$scope module tb $end
+$var wire 1 ! clk $end
+$var reg 1 " rst $end
+$var wire 4 # tx [3:0] $end
+$upscope $end
+$enddefinitions $end
+#0 $dumpvars 0! 1" b0 # $end
+#5 1!
+#10 0!
+#12 b101 #
+#15 1! 0" b101 #
+#20 0!
+#25 1!
+`
+
+async function aMemberUploadsADumpAndThenACsvTrace() {
+  const { token, team } = await newMember("lee")
+  const line = { signal: "rst", active: "high", min_hold: 2, quiet: [{ signal: "tx" }] }
+  await call(token, "POST", `${team}/rule-sets`, { name: "uart", resets: [line] })
+  const tab = await logIn("lee")
+  await tab.choose("Rule set", "uart")
+  assert(tab.field("Trace").accept.split(",").includes(".vcd"))
+  await upload(tab, "run.vcd", noisyDump)
+  assert.equal(tab.text("message"), "run.vcd needs the name of its clock.")
+
+  tab.field("Clock").value = "c&k+[0]"
+  await upload(tab, "UNSCOPED.VCD", noisyDump)
+  tab.field("Clock").value = "clk"
+  tab.field("Scope").value = "tb "
+  await upload(tab, "run.vcd", noisyDump)
+  await upload(tab, "run.csv", "cycle,rst,tx\n0,1,0\n1,1,1\n2,0,0\n")
+  await settle(tab)
+  assert.deepEqual(verdicts(tab), ["run.csv: violated", "run.vcd: violated", "UNSCOPED.VCD: unreadable"])
+
+  await tab.click("Report", tab.rows("traces")[1])
+  assert.deepEqual([tab.text("report-sampling"), tab.text("time-heading")], ["Clock clk, scope tb", "Time"])
+  assert.deepEqual(tab.cells("rules"), [
+    ["rst is held for at least 2 cycles", "none", ""],
+    ["rst is deasserted when the trace ends", "none", ""],
+    ["tx is low while rst is asserted", "1", "15 ns"],
+  ])
+
+  await tab.click("Download violations")
+  assert.equal(tab.downloads[0].name, "violations-run.csv")
+
+  await tab.click("Report", tab.rows("traces")[0])
+  assert.deepEqual([tab.text("report-sampling"), tab.text("time-heading")], [undefined, undefined])
+  assert.deepEqual(tab.cells("rules")[2], ["tx is low while rst is asserted", "1"])
+
+  await tab.click("Report", tab.rows("traces")[2])
+  assert.equal(tab.text("report-sampling"), "Clock c&k+[0], scope none")
+  assert.equal(tab.text("report-note"), "the dump has no signal named c&k+[0]")
+}
+
 async function aTraceGoesToTheChosenTeamAndRuleSet() {
   const { token } = await newMember("bo")
   const blue = `/teams/${(await call(token, "POST", "/teams", { name: "blue" })).id}`
@@ -357,6 +412,7 @@ async function start() {
 try {
   await start()
   await aMemberUploadsTracesAndReadsTheirReports()
+  await aMemberUploadsADumpAndThenACsvTrace()
   await aTraceGoesToTheChosenTeamAndRuleSet()
   await aRefusedUploadIsShownAndCanBeTriedAgain()
   await loggingInAndOut()

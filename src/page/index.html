@@ -6,6 +6,7 @@
 <style>
   body { font: 16px/1.5 system-ui, sans-serif; max-width: 60rem; margin: 2rem auto; padding: 0 1rem }
   label { display: inline-block; margin: 0 1rem 0.5rem 0 }
+  fieldset { border: 1px solid #ccc; margin: 0 0 0.5rem }
   table { border-collapse: collapse; width: 100%; margin: 1rem 0 }
   th, td { text-align: left; padding: 0.3rem 0.6rem; border-bottom: 1px solid #ccc }
   #message { min-height: 1.5em; font-weight: bold }
@@ -26,15 +27,21 @@
   <button id="logout">Log out</button>
   <form id="upload">
     <label>Rule set <select id="rule-set" required></select></label>
-    <label>Trace <input id="file" type="file" accept=".csv,text/csv" required></label>
+    <label>Trace <input id="file" type="file" accept=".csv,text/csv,.vcd" required></label>
+    <fieldset>
+      <legend>For a .vcd file</legend>
+      <label>Clock <input id="clock" placeholder="clk"></label>
+      <label>Scope <input id="scope" placeholder="optional, such as tb.dut"></label>
+    </fieldset>
     <button id="send">Upload</button>
   </form>
 
   <section id="report" hidden>
     <h2 id="report-title"></h2>
+    <p id="report-sampling"></p>
     <p id="report-note"></p>
     <table>
-      <thead><tr><th>Rule</th><th>First violating cycle</th></tr></thead>
+      <thead><tr><th>Rule</th><th>First violating cycle</th><th id="time-heading">Time</th></tr></thead>
       <tbody id="rules"></tbody>
     </table>
     <button id="sheet">Download violations</button>

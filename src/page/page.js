@@ -139,13 +139,23 @@ async function showTraces() {
   if (traces.some(trace => trace.verdict === "waiting")) refreshSoon()
 }
 
+// The clock and scope stay in their fields for the next dump, so they mustn't be sent with CSV.
+function samplingQuery(file) {
+  if (!/\.vcd$/i.test(file.name)) return ""
+  const [clock, scope] = ["clock", "scope"].map(id => encodeURIComponent(element(id).value.trim()))
+  if (!clock) throw new Error(`${file.name} needs the name of its clock.`)
+  return scope ? `&clock=${clock}&scope=${scope}` : `&clock=${clock}`
+}
+
 async function upload() {
   const [file] = element("file").files
+  const sampling = samplingQuery(file)
   const path = `${teamPath()}/rule-sets/${element("rule-set").value}/traces`
   say(`Uploading ${file.name}…`)
   element("send").disabled = true
   try {
-    await send("POST", `${path}?name=${encodeURIComponent(file.name)}`, file, "text/csv")
+    const type = sampling ? "text/plain" : "text/csv"
+    await send("POST", `${path}?name=${encodeURIComponent(file.name)}${sampling}`, file, type)
   } finally {
     element("send").disabled = false
   }
@@ -160,8 +170,12 @@ async function showReport(team, id) {
   element("report-title").textContent = `${report.name}: ${report.verdict}`
   element("report-note").textContent =
     report.problem ?? `Cycles ${report.first_cycle} to ${report.last_cycle}`
-  element("rules").replaceChildren(
-    ...(report.rules ?? []).map(rule => row(rule.rule, `${rule.first_violation ?? "none"}`)))
+  element("report-sampling").textContent = `Clock ${report.clock}, scope ${report.scope ?? "none"}`
+  for (const id of ["report-sampling", "time-heading"]) element(id).hidden = !report.clock
+  element("rules").replaceChildren(...(report.rules ?? []).map(rule => {
+    const time = report.clock ? [rule.time ?? ""] : []
+    return row(rule.rule, `${rule.first_violation ?? "none"}`, ...time)
+  }))
   element("sheet").hidden = !report.rules
   element("sheet").onclick = handler(() => download(`${path}/violations.csv`, report.name))
   element("report").hidden = false
@@ -171,7 +185,7 @@ async function showReport(team, id) {
 // A plain link wouldn't send the token.
 async function download(path, traceName) {
   const href = URL.createObjectURL(await (await send("GET", path)).blob())
-  make("a", { href, download: `violations-${traceName.replace(/\.csv$/, "")}.csv` }).click()
+  make("a", { href, download: `violations-${traceName.replace(/\.(csv|vcd)$/, "")}.csv` }).click()
 }
 
 element("login").onsubmit = handler(logIn)
