@@ -2,7 +2,7 @@
 import ./monitor { Monitor }
 import ./rule { Level, Rule, Sample, fails_at, is_first_violation, second_of }
 import ./rule_set { max_cycle }
-import ./wave { Wave, WaveSize }
+import ./wave { Wave, WaveSize, rows_of }
 
 pub type Cycle = Int where 0 <= it <= max_cycle
 
@@ -64,6 +64,9 @@ pub fn Checker.new(rules: [Rule], signals: [Text], first_cycle: Cycle) -> Checke
 
   claim if succeeds { result.rules() == rules and result.signals == signals }
   claim if succeeds { result.first_cycle == first_cycle and result.cycles == 0 }
+  claim if succeeds {
+    every index in 0..rules.size { result.break_of(index) is none }
+  }
 
   places = places_of(signals)
   var probes = List<Probe>()
@@ -108,19 +111,34 @@ pub fn Checker.add(edit self, row: [Level]) {
   @rows = proof_only(@rows + [copy row])
 }
 
+// The cycle, counting from 0, at which the rule in place `index` has first broken so far.
+pub spec fn Checker.break_of(self, index: Int) -> Size? { @probes.get(index)?.monitor.first_break }
+
 // Adds the next `count` cycles, from a wave for each signal.
 pub fn Checker.add_waves(edit self, waves: [Wave], count: WaveSize) {
   require waves.size == @signals.size
+  claim @rows == old @rows + rows_of(waves, count) and @rules() == (old self).rules()
+  claim @signals == old @signals and @first_cycle == old @first_cycle
+  claim every index in 0..@rules().size {
+    @break_of(index) == (old self).break_of(index)
+      or ((old self).break_of(index) is none
+        and @break_of(index) is some(at)
+        and old @cycles <= at < @cycles)
+  }
 
   for edit probe in @probes {
     probe.monitor.observe_waves(waves[probe.line_at], waves[probe.second_at], count)
   }
 
   @cycles += count
+  @rows = proof_only(@rows + rows_of(waves, count))
 }
 
-// The cycle, counting from 0, at which the rule in place `index` has first broken so far.
-pub fn Checker.first_break(self, index: Size) -> Size? { @probes[index].monitor.first_break }
+pub fn Checker.first_break(self, index: Size) -> Size? {
+  claim result == @break_of(index)
+
+  @probes[index].monitor.first_break
+}
 
 // Whether the rule in place `index` fails at this cycle, by the trace's own numbers.
 spec fn Checker.fails_in(self, index: Int, cycle: Int) -> Bool {
@@ -141,7 +159,7 @@ pub spec fn Checker.samples_for(self, rule: Rule) -> [Sample] {
 pub fn Checker.findings(self) -> Findings {
   require @cycles > 0 and @first_cycle + @cycles - 1 <= max_cycle
   claim result.first_cycle == @first_cycle and result.last_cycle == @first_cycle + @cycles - 1
-  claim result.first_violations.size == @rules().size
+  claim result.first_violations.size == @rules().size and result.times is none
 
   // Each entry belongs to the rule in the same place, and comes from that rule's own columns.
   claim every index, rule in @rules() {
@@ -165,6 +183,10 @@ pub fn Checker.findings(self) -> Findings {
 
   claim result.is_clean() == every index in 0..@rules().size {
     every cycle in @first_cycle..=result.last_cycle { not @fails_in(index, cycle) }
+  }
+
+  claim every index, first in result.first_violations {
+    if first is some(cycle) { cycle == @first_cycle + (@break_of(index) else @cycles - 1) }
   }
 
   prove every probe in @probes { probe.monitor.seen == @samples_for(probe.monitor.rule) }

@@ -1,9 +1,14 @@
 // Follows one rule through a trace, a cycle or a wave at a time, in constant memory.
 import ./rule {
-  Level, Line, Rule, Sample, breaks_at, fails_at, is_asserted, is_past_start_up, is_released,
+  Level, Line, Rule, Sample, breaks_at, fails_at, is_asserted, is_past_grace, is_past_start_up,
+  is_quiet, is_released, leaves_reset,
 }
 import ./rule_set { Bit, Output }
-import ./wave { Cycles, Wave, WaveSize, first_cycles, following, run_at_end, wave_cycles }
+import ./wave {
+  Cycles, Wave, WaveSize, first_cycles, following, run_at_end, samples_of, wave_cycles,
+}
+
+part proofs/monitor
 
 type Phase = asserted | released | unknown
 
@@ -59,13 +64,15 @@ spec fn is_last_stretch(line: Line, samples: [Sample], length: Int) -> Bool {
 }
 
 pub fn Monitor.new(take rule: Rule) -> Monitor {
-  claim result.rule == old rule and result.seen.size == 0
+  claim result.rule == old rule and result.seen.size == 0 and result.first_break is none
 
   Monitor { rule }
 }
 
 pub fn Monitor.observe(edit self, sample: Sample) {
   claim @rule == old @rule and @seen == old @seen + [sample]
+  claim @first_break == old @first_break
+    or (old @first_break is none and @first_break == old @seen.size)
 
   is_first_break = @first_break is none and @is_broken_by(sample)
   is_starting_up = @is_starting_up_at(sample)
@@ -123,48 +130,121 @@ fn Monitor.is_broken_by(self, next: Sample) -> Bool {
 // Observes the first `count` cycles of two waves. A dump can have tens of millions of cycles, which
 // is too many for each rule to take one at a time.
 pub fn Monitor.observe_waves(edit self, line: Wave, second: Wave, count: WaveSize) {
+  claim @rule == old @rule and @seen == old @seen + samples_of(line, second, count)
+  claim @first_break == old @first_break
+    or (old @first_break is none and @first_break is some(at) and old @seen.size <= at < @seen.size)
+
   if count == wave_cycles and @is_uneventful(line, second) {
     @pass_over(line, second)
   } else {
     for at in 0..count {
+      invariant @seen == old @seen + samples_of(line, second, at)
+
       @observe(Sample { line: line.level(at), second: second.level(at) })
     }
   }
 }
 
-// Returns true only if the line's start-up doesn't end in these waves, and the rule doesn't first
-// break in them. Only a hold rule can get false again and again, and a rule set has few of those.
+// Whether the line's start-up doesn't end in these waves, and the rule doesn't first break in them.
+spec fn Monitor.can_pass_over(self, line: Wave, second: Wave) -> Bool {
+  (@last is not none or every i in 0..64 { line.at(i) is :other })
+    and (@first_break is not none or every at in @cycles..@cycles + 64 {
+      not breaks_at(@rule, @seen + samples_of(line, second, 64), at)
+    })
+}
+
+// Only a hold rule can get false again and again, and a rule set has few of those.
 fn Monitor.is_uneventful(self, line: Wave, second: Wave) -> Bool {
+  claim if result { @can_pass_over(line, second) }
+
   last = @last else return line.known == 0
   if @first_break is not none { return true }
   active = @rule.line.active
   match @rule.demand {
-    :hold(_) => exits(active, last.line, line) == 0
+    :hold(_) => {
+      leaving = exits(active, last.line, line)
+      proof exits_are_where_it_leaves_reset(self, line, second, leaving)
+      leaving == 0
+    }
     :deassert => true
     :after(earlier) => {
+      leaving = exits(active, last.line, line)
       released = second.cycles_opposite(earlier.active)
       was_released = following(released, phase_of(earlier.active, last.second) is :released)
       has_gone_first = if @was_earlier_asserted { released & was_released } else { 0 }
-      (exits(active, last.line, line) & ~has_gone_first) == 0
+      proof exits_are_where_it_leaves_reset(self, line, second, leaving)
+      spec all = @seen + samples_of(line, second, 64)
+      prove every i in 0..64 {
+        if has_bit(has_gone_first, i) {
+          @was_earlier_asserted
+            and is_released(earlier, all[@cycles + i - 1].second)
+            and is_released(earlier, all[@cycles + i].second)
+        }
+      }
+
+      prove if (leaving & ~has_gone_first) == 0 {
+        every i in 0..64 { has_bit(has_gone_first, i) or not has_bit(leaving, i) }
+      }
+
+      prove if (leaving & ~has_gone_first) == 0 {
+        every at in @cycles..@cycles + 64 { not breaks_at(@rule, all, at) }
+      }
+
+      (leaving & ~has_gone_first) == 0
     }
-    :quiet(output) => stays_quiet(output, @unreleased, line.cycles_opposite(active), second)
+    :quiet(output) => {
+      released = line.cycles_opposite(active)
+      proof excused_cycles_do_not_break(self, output, line, second, released)
+      stays_quiet(output, @unreleased, released, second)
+    }
+  }
+}
+
+spec fn are_exits(cycles: Cycles, active: Bit, before: Level, line: Wave) -> Bool {
+  every i in 0..64 {
+    has_bit(cycles, i) == has_left_reset(
+      phase_of(active, if i == 0 { before } else { line.at(i - 1) }),
+      phase_of(active, line.at(i)),
+    )
   }
 }
 
 // The cycles at which a line leaves reset. `before` is its level in the cycle before the wave.
 fn exits(active: Bit, before: Level, line: Wave) -> Cycles {
+  claim are_exits(result, active, before, line)
+
   (asserted, released) = (line.cycles_at(active), line.cycles_opposite(active))
   was_asserted = following(asserted, phase_of(active, before) is :asserted)
   was_released = following(released, phase_of(active, before) is :released)
   (was_asserted & ~asserted) | (released & ~was_released)
 }
 
+spec fn is_excused(
+  output: Output,
+  unreleased: Int,
+  released: Cycles,
+  levels: Wave,
+  at: Int,
+) -> Bool {
+  is_quiet(output, levels.at(at))
+    or unreleased + at < output.grace
+    or any i in at - output.grace..=at { has_bit(released, i) }
+}
+
 // Whether the output is noisy only while its line is released, or within its grace. The line had
 // been `unreleased` for that many cycles before the wave.
 fn stays_quiet(output: Output, unreleased: Size, released: Cycles, levels: Wave) -> Bool {
+  claim if result {
+    every i in 0..64 { is_excused(output, unreleased, released, levels, i) }
+  }
+
   grace_left = (output.grace - unreleased).clamp(0, wave_cycles)
   var unexcused = ~levels.cycles_at(output.level) & ~first_cycles(grace_left)
   for delay in 0..min(output.grace + 1, wave_cycles) {
+    invariant every i in 0..64 {
+      has_bit(unexcused, i) or is_excused(output, unreleased, released, levels, i)
+    }
+
     unexcused &= ~(released <<% delay)
     if unexcused == 0 { return true }
   }
@@ -173,6 +253,10 @@ fn stays_quiet(output: Output, unreleased: Size, released: Cycles, levels: Wave)
 }
 
 fn Monitor.pass_over(edit self, line: Wave, second: Wave) {
+  proved require @can_pass_over(line, second)
+  claim @rule == old @rule and @seen == old @seen + samples_of(line, second, 64)
+  claim @first_break == old @first_break
+
   active = @rule.line.active
   match @rule.demand {
     :hold(_) => {
@@ -191,12 +275,14 @@ fn Monitor.pass_over(edit self, line: Wave, second: Wave) {
   }
 
   @cycles += wave_cycles
+  @seen = proof_only(@seen + samples_of(line, second, 64))
 }
 
 // The first cycle at which the rule fails if the trace ends here, counting from 0.
 pub fn Monitor.first_violation(self) -> Size? {
   claim if result is some(at) { at < @seen.size and fails_at(@rule, @seen, at) }
   claim every at in 0..(result else @seen.size) { not fails_at(@rule, @seen, at) }
+  claim if result is some(at) { at == (@first_break else @seen.size - 1) }
 
   if @first_break is some(at) { return at }
   if @cycles == 0 { return none }

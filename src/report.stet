@@ -53,6 +53,13 @@ pub fn results(rule_set: RuleSet, findings: Findings) -> List<RuleResult> {
   claim result.map(each => each.first_violation) == findings.first_violations
   claim result.size == rules_of(rule_set).size
   claim every at, rule in rules_of(rule_set) { is_about(result[at], rule) }
+  claim every at, each in result {
+    if findings.times is some(times) {
+      each.timing.value.time == some(times[at])
+    } else {
+      each.timing.value.time is none
+    }
+  }
 
   rules = rules_of(rule_set)
   if rules.size != findings.first_violations.size { panic("the findings are for other rules") }

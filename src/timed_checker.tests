@@ -18,7 +18,7 @@ fn checked(rows: [[Level; 3]], wires: [Size] = [0, 1, 2]) -> TimedFindings? {
   var checker = TimedChecker(soc_rules(), signals, wires)
   for cycle, row in rows {
     for wire, level in row {
-      if level != checker.level(wire) { checker.set(wire, level) }
+      if level != checker.levels[wire] { checker.set(wire, level) }
     }
 
     checker.add_cycle(time_of(cycle))

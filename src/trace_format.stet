@@ -123,6 +123,7 @@ pub spec fn are_findings_on(file: [u8], rules: [Rule], findings: Findings) -> Bo
   is_readable(rules, file)
     and cycle_of(lines[1]) == findings.first_cycle
     and cycle_of(lines[lines.size - 1]) == findings.last_cycle
+    and findings.times is none
     and findings.first_violations.size == rules.size
     and every index, rule in rules {
       is_first_violation(
