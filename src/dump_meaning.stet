@@ -116,7 +116,6 @@ pub proof fn the_order_of_changes_does_not_matter(
   }
 
   a_swap_keeps_levels(before, one, other, after)
-  same_levels_give_same_edges(written, swapped, 1 << 63)
 }
 
 spec fn have_same_levels(a: [Change], b: [Change], end: Int) -> Bool {
@@ -132,12 +131,4 @@ proof fn a_swap_keeps_levels(before: [Change], one: Change, other: Change, after
   if after.size > 0 {
     a_swap_keeps_levels(before, one, other, after[..after.size - 1])
   }
-}
-
-pub proof fn same_levels_give_same_edges(a: [Change], b: [Change], end: Int) {
-  decreases end
-  require every time in -1..end { level_at(a, 0, time) == level_at(b, 0, time) }
-  claim edges_before(a, end) == edges_before(b, end)
-
-  if end > 0 { same_levels_give_same_edges(a, b, end - 1) }
 }

@@ -138,8 +138,6 @@ pub fn Monitor.observe_waves(edit self, line: Wave, second: Wave, count: WaveSiz
     @pass_over(line, second)
   } else {
     for at in 0..count {
-      invariant @seen == old @seen + samples_of(line, second, at)
-
       @observe(Sample { line: line.level(at), second: second.level(at) })
     }
   }
@@ -161,11 +159,7 @@ fn Monitor.is_uneventful(self, line: Wave, second: Wave) -> Bool {
   if @first_break is not none { return true }
   active = @rule.line.active
   match @rule.demand {
-    :hold(_) => {
-      leaving = exits(active, last.line, line)
-      proof exits_are_where_it_leaves_reset(self, line, second, leaving)
-      leaving == 0
-    }
+    :hold(_) => exits(active, last.line, line) == 0
     :deassert => true
     :after(earlier) => {
       leaving = exits(active, last.line, line)
@@ -184,10 +178,6 @@ fn Monitor.is_uneventful(self, line: Wave, second: Wave) -> Bool {
 
       prove if (leaving & ~has_gone_first) == 0 {
         every i in 0..64 { has_bit(has_gone_first, i) or not has_bit(leaving, i) }
-      }
-
-      prove if (leaving & ~has_gone_first) == 0 {
-        every at in @cycles..@cycles + 64 { not breaks_at(@rule, all, at) }
       }
 
       (leaving & ~has_gone_first) == 0

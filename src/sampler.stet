@@ -1,7 +1,7 @@
 // Turns a dump's value changes into cycles, as flip-flops on its clock would, and checks them.
 import ./dump_meaning {
   Change, are_findings_from, edges_before, edges_of, is_clock_known, is_well_clocked, level_at,
-  same_levels_give_same_edges, samples_from,
+  samples_from,
 }
 import ./rule { Level, Rule }
 import ./timed_checker { Time, TimedChecker, TimedFindings }
@@ -77,11 +77,9 @@ pub fn Sampler.set(edit self, wire: Size, level: Level) {
   claim @changes == old @changes + [Change { time: @now, wire, level }]
   claim @now == old @now and @setup() == (old self).setup()
 
-  spec change = Change { time: @now, wire, level }
-  proof a_change_leaves_the_past(@past, @changes, change)
   @pending[wire] = level
   @driven.add(wire)
-  @changes = proof_only(@changes + [change])
+  @changes = proof_only(@changes + [Change { time: @now, wire, level }])
 }
 
 // Makes every wire unknown.

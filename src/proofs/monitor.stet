@@ -14,8 +14,6 @@ proof fn exits_are_where_it_leaves_reset(
   claim every at in monitor.cycles..monitor.cycles + 64 {
     leaves_reset(monitor.rule.line, all, at) == has_bit(leaving, at - monitor.cycles)
   }
-
-  prove every at in monitor.cycles - 1..monitor.cycles + 64 { is_past_start_up(all, at) }
 }
 
 proof fn excused_cycles_do_not_break(
@@ -40,11 +38,5 @@ proof fn excused_cycles_do_not_break(
 
   prove every i in 0..64 {
     has_bit(released, i) == is_released(monitor.rule.line, all[monitor.cycles + i].line)
-  }
-
-  prove every at in monitor.cycles..monitor.cycles + 64 {
-    if is_past_grace(monitor.rule.line, output.grace, all, at) {
-      monitor.unreleased + at - monitor.cycles >= output.grace
-    }
   }
 }

@@ -3,14 +3,6 @@ part of sampler
 proof fn a_change_leaves_the_past(past: Past, changes: [Change], change: Change) {
   require past.has_sampled(changes, change.time)
   claim past.has_sampled(changes + [change], change.time)
-
-  prove every wire: Size {
-    every time in -1..change.time {
-      level_at(changes + [change], wire, time) == level_at(changes, wire, time)
-    }
-  }
-
-  same_levels_give_same_edges(changes, changes + [change], change.time)
 }
 
 proof fn levels_stay(changes: [Change], now: Int, end: Int) {
@@ -24,15 +16,6 @@ proof fn levels_stay(changes: [Change], now: Int, end: Int) {
   if changes.size > 0 { levels_stay(changes[..changes.size - 1], now, end) }
 }
 
-proof fn edges_stay(changes: [Change], now: Int, end: Int) {
-  decreases end - now
-  require 0 <= now < end
-    and every time in now..end { level_at(changes, 0, time) == level_at(changes, 0, now) }
-  claim edges_before(changes, end) == edges_before(changes, now + 1)
-
-  if end > now + 1 { edges_stay(changes, now, end - 1) }
-}
-
 // After the last change, the clock stays as it is.
 proof fn nothing_happens_later(past: Past, changes: [Change], now: Int, end: Int) {
   require 0 <= now < end and every change in changes { change.time <= now }
@@ -44,7 +27,6 @@ proof fn nothing_happens_later(past: Past, changes: [Change], now: Int, end: Int
   }
 
   levels_stay(changes, now, end + 1)
-  edges_stay(changes, now, end)
 }
 
 proof fn edges_only_grow(changes: [Change], start: Int, end: Int) {
