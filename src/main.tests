@@ -652,6 +652,8 @@ test "a clock or a scope that's empty or too long is refused, and so is a scope 
       expect upload_dump(ann, rules, sample_dump, query).status() == 400
     }
 
+    expect upload_dump(ann, rules, sample_dump, "scope=tb").text_at("message")
+      == "it can't have a scope without a clock"
     expect ann.get("{team}/traces").int_at("traces.size") == 0
     expect upload_dump(ann, rules, sample_dump, "clock={longest}&scope={longest}").status() == 202
     expect upload_dump(ann, rules, sample_dump, "").text_at("name") == "trace.csv"

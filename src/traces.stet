@@ -34,7 +34,7 @@ pub fn add_routes(edit router: http.Router<Text>) {
 
 // A clock makes the upload a VCD dump.
 data Label { name: Name?, clock: Name?, scope: Name? }
-  where scope is none or clock is not none, "a scope needs a clock"
+  where scope is none or clock is not none, "can't have a scope without a clock"
 
 Label is http.Query { null_is_none = false }
 
