@@ -43,13 +43,13 @@ class Team:
         saved = call(self.token, "POST", f"{self.path}/rule-sets", {"name": "soc", "resets": resets})
         return f"{self.path}/rule-sets/{saved['id']}"
 
-    def upload(self, rules, body, size):
-        response = send(self.token, "POST", f"{rules}/traces", body, {"content-length": str(size)})
+    def upload(self, rules, body, size, query=""):
+        response = send(self.token, "POST", f"{rules}/traces{query}", body, {"content-length": str(size)})
         assert response.status == 202, (response.status, response.read())
         return f"{self.path}/traces/{json.load(response)['id']}"
 
-    def report(self, trace):
-        deadline = time.monotonic() + 300
+    def report(self, trace, seconds=300):
+        deadline = time.monotonic() + seconds
         while (report := call(self.token, "GET", trace))["verdict"] == "waiting":
             assert time.monotonic() < deadline, "the trace was never checked"
             time.sleep(0.02)
