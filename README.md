@@ -1,8 +1,9 @@
 # Reset Sequence Trace Checker
 
 An HTTP service that checks signal traces against a team's reset rules: the order in which lines
-deassert, how long each is held, and which outputs stay quiet. Traces are checked in the background,
-and each report gives the first violating cycle for every rule.
+deassert, how long each is held, and which outputs stay quiet. A trace is CSV, or a simulator's VCD
+dump. Traces are checked in the background, and each report gives the first violating cycle for
+every rule.
 
 ## Running it
 
@@ -43,7 +44,7 @@ Teams take turns on the workers, but enough teams flooding at once can delay ano
 
 ## Traces
 
-A trace is CSV, with a row for every cycle. The first column is `cycle`, which starts at any number
+A CSV trace has a row for every cycle. The first column is `cycle`, which starts at any number
 and goes up by one. The others are signals, and those that no rule names are ignored. A value is
 low if all of its digits are `0`, and high if it's just `1`. Any other mix of hex digits, `x` and
 `z` is neither. Only the header's cells may be quoted. Blank lines, and spaces around a cell, are
@@ -54,6 +55,41 @@ A trace's `verdict` is `waiting`, `clean`, `violated`, or `unreadable` with a `p
 If a check fails on the server, as when the trace's stored file is damaged or missing, the trace stays
 `waiting` and is tried again. Until it's checked, it has a `problem` that says so, in its report, in
 the list of traces and on the page. The server's log has the cause.
+
+## VCD dumps
+
+An upload that names a `clock` is a VCD dump (IEEE 1364), and may also have a `scope`. On the page,
+pick a `.vcd` file and fill in those two fields.
+
+```sh
+api -X POST -T run.vcd "$RULES/traces?name=run.vcd&clock=clk&scope=tb.dut"
+```
+
+A signal's full name is its scopes and its own name, joined by dots: `tb.dut.tx`. A final range such
+as `[7:0]` is dropped, but a single index stays, so `tx [3]` is `tx[3]`. The clock and the rule set's
+names are looked up as full names, with any `scope` and a dot before them. So one rule set serves
+any testbench, and CSV too. Other signals are ignored.
+
+- Each time at which the clock goes from 0 to 1 is a cycle, numbered from 0. From `x` to 1 isn't one.
+- A cycle sees each signal as it was just before that time, as a flip-flop does. A change at the
+  edge's own time is seen by the next cycle.
+- A signal is `x` until it's given a value, and again after `$dumpoff`. Only its last value at each
+  time counts. Values before the first time belong to time 0.
+- A value is low if all of its bits are 0, and high if all of its declared bits are 1, so `b1` on a
+  bus is neither. `z`, and VHDL's `U`, `W`, `L`, `H` and `-`, count as `x`, in either case.
+
+**A pulse between two edges isn't seen, and the clock has to run during reset.** While it's stopped
+there are no cycles, so the reset isn't counted as held, and no output is checked.
+
+In a dump's report, each rule also has a `time`: that of its violating cycle's edge, or null if it
+held. It's exact text, so `#15` at a timescale of `10ps` is `150 ps`, and with none it's `15`. The
+spreadsheet has it as a last column.
+
+A dump is unreadable, with a `problem` that gives the line or the full name, if:
+- it's malformed, or ends within its header, a section or a value change;
+- a time goes backwards, or is above 2^63 - 1;
+- the clock or a rule's signal is missing, isn't made of bits, or is declared with two codes;
+- the clock is wider than a bit, never rises, or is unknown between two cycles.
 
 ## Rules
 
@@ -89,17 +125,17 @@ take `limit`, and `from`, which is the `next` of the page before. A write that r
 | `POST`, `GET /teams/:team/keys`, `DELETE …/keys/:id` | Members | A new key takes `label` and `password` |
 | `POST /teams/:team/rule-sets`, `DELETE …/rule-sets/:id` | Members | A loop gets 400 `order_loop` |
 | `GET /teams/:team/rule-sets`, `…/rule-sets/:id` | Members, keys | |
-| `POST /teams/:team/rule-sets/:id/traces?name=` | Members, keys | The body is the file |
+| `POST /teams/:team/rule-sets/:id/traces?name=` | Members, keys | The body is the file. A dump also takes `clock` and `scope` |
 | `GET /teams/:team/traces`, `…/traces/:id` | Members, keys | Verdicts, newest first, or one report |
 | `GET …/traces/:id/violations.csv`, `…/traces/:id/file` | Members, keys | The spreadsheet, or the trace |
 | `DELETE /teams/:team/traces/:id` | Members | |
 
 ## What's proved, and what's tested
 
-The proofs are against the table of rules as src/rule.stet states it, and the file format as
-src/trace_format.stet does.
+The proofs are against the table of rules as src/rule.stet states it, the CSV format as
+src/trace_format.stet does, and a dump's cycles as src/dump_meaning.stet does.
 
-Proved, from any saved rule set and the bytes of any file:
+Proved, from any saved rule set and the bytes of any CSV file:
 - The rules that are checked are just those that the rule set has: each hold, deassertion, order and
   quiet output, with its own levels, minimum and grace.
 - Every row of the file is checked once and in order, however the file is cut into pieces. Each
@@ -116,10 +152,20 @@ Proved, from any saved rule set and the bytes of any file:
   ends there. A line that's never known fails `hold` and `deassert`.
 - The rows that are picked for the spreadsheet are just the violations, earliest first.
 
+Proved of a dump, from its value changes once they've been read as times, signals and levels:
+- Its cycles are just the times at which the clock goes from 0 to 1, and each sees its signals as
+  they were just before. Swapping two signals' changes within a time alters neither.
+- Each rule gets the earliest cycle at which it fails, or none if it never does. So a dump has the
+  violations of any CSV trace of its sampled levels.
+- Each violation has the time of its own cycle's edge, and a rule that held has none.
+- The changes get findings exactly when the clock rises, and is never unknown between two cycles.
+
 Those stop at the edges of a check, and say nothing of one that panics or never ends. These are
 only tested:
 - Fetching the trace's own rule set and file, passing the file's bytes to the reader, and saving the
   findings under that trace. A file that's damaged on the disk gets no verdict.
+- Reading a dump's text: its header, names, times and values, and refusing one that's malformed.
+  Turning a violation's time into text, by the timescale.
 - Reading a rule set from JSON, and writing a report as JSON or as a spreadsheet.
 - Dropping the spaces around a header's quoted cells.
 - The sentence that describes each rule, and the one that says why a file is unreadable.
@@ -151,9 +197,13 @@ Also only tested:
   or checked anything. How long a reply takes isn't compared.
 - The largest rule set, the widest trace and a 1 GiB trace work, which test/largest.py runs through
   the built server.
+- A dump of 1 GiB, with 41 million cycles, gets its verdict in little memory, which
+  test/largest_dump.py tries. slow/costliest_dumps.py, which is run by hand, tries such dumps against
+  the largest rule sets. The slowest took under five minutes, and a check may take thirty.
 - The page logs in, uploads, follows a check, says when one has failed, reaches every trace, shows
-  its report and downloads the spreadsheet. After a lost or late reply, its lists come right by
-  themselves. test/page.sh runs its script against the built server, in a small stand-in for a
-  browser. That needs Node.js 20 or later as the command `nodejs`, and is skipped without it.
+  its report with any times, and downloads the spreadsheet. After a lost or late reply, its lists
+  come right by themselves. test/page.sh runs its script against the built server, in a small
+  stand-in for a browser. That needs Node.js 20 or later as the command `nodejs`, and is skipped
+  without it.
 
 Not tested: how the page looks, or anything else that takes a real browser.
