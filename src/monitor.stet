@@ -69,7 +69,8 @@ pub fn Monitor.new(take rule: Rule) -> Monitor {
   Monitor { rule }
 }
 
-pub fn Monitor.observe(edit self, sample: Sample) {
+// This and `is_broken_by` are `inline` because a CSV trace's check is a tenth slower otherwise.
+pub inline fn Monitor.observe(edit self, sample: Sample) {
   claim @rule == old @rule and @seen == old @seen + [sample]
   claim @first_break == old @first_break
     or (old @first_break is none and @first_break == old @seen.size)
@@ -104,7 +105,7 @@ fn Monitor.unreleased_with(self, next: Sample) -> Size {
   if is_free { 0 } else { @unreleased + 1 }
 }
 
-fn Monitor.is_broken_by(self, next: Sample) -> Bool {
+inline fn Monitor.is_broken_by(self, next: Sample) -> Bool {
   claim result == breaks_at(@rule, @seen + [next], @cycles)
 
   active = @rule.line.active
