@@ -1,10 +1,8 @@
 # Notes
 
 ## Open questions
-- Should the 1 MiB limit on a line hold for dumps? The ticket says that size limits are as for CSV,
-  so it does, and a large dump that's written on one line is unreadable.
-- Is an `event` made of bits? It has no level between its triggers, so it's refused as a clock or a
-  rule's signal, as a `real` or a `string` is.
+- Should a failed trace's next try wait for all of its team's first checks? The ticket says that it
+  holds up no other, so it does, even if it's urgent.
 
 ## Rules that must always hold
 1. The violation that I'm shown for a rule is the earliest: the rule fails at that cycle, and at no
@@ -24,6 +22,9 @@
 11. The time that I'm shown is that of the violating cycle's own edge.
 12. A CSV trace's report and spreadsheet have no times, and no clock or scope.
 13. A dump that's within the size limits gets its verdict, however many cycles it has.
+14. None of my team's ordinary traces begins its first check while an urgent one of ours is still
+    waiting for its first.
+15. A trace gets the same findings whether or not it's urgent.
 
 ## Other rules
 - A trace is a VCD dump if its upload names a clock, and otherwise CSV, whatever it's called. The
@@ -38,6 +39,7 @@
     be missed if the dump has codes of over three characters. The value is then ignored;
   - for the clock or a rule's signal, a value with no bits or more than were declared, or two
     widths for its code.
+- An `event` is refused as a clock or a rule's signal, as a `real` or a `string` is.
 - A dump's header may have sections that aren't in the standard, which are skipped, and may leave
   scopes open. Every signal is `x` after a `$dumpoff` section, whatever values it lists.
 - An `x` or a `z` is neither asserted nor released, and it's never quiet.
@@ -58,8 +60,13 @@
 - A trace with no cycles, a skipped cycle, a bad row or a missing signal is unreadable as a whole,
   and gets no results. Its spreadsheet is refused with 409, as a waiting trace's is.
 - A trace may begin with a line released, as long as the line is reset later.
-- Eight traces are checked at a time, at most two of them for one team, and teams take turns. A
-  team's urgent trace does wait behind that same team's backlog. Deleting a trace stops its check.
+- Eight traces are checked at a time, at most two of them for one team, and teams take turns.
+  Urgency changes nothing between teams. Deleting a trace stops its check.
+- A team's urgent traces begin first, then its ordinary ones, and then any that are due another try.
+  Within each kind, the one that was accepted first begins first. A check that's under way isn't
+  stopped for an urgent trace. One that a restart cuts short goes back to its place in that order.
+- `urgent` is exactly `true` or `false`, or the upload is refused with 400. It can't be changed later.
+  Only an urgent trace is shown with the field. The page's box is cleared once an upload is accepted.
 - In the spreadsheet, a cycle of over 11 digits has a `'` before it, so that it isn't rounded. So
   does such a time, if it has no unit.
 - A check that fails because of the machine is tried again, and its trace stays `waiting`. That
@@ -74,7 +81,7 @@
 - A team always has an owner. Teams and accounts can't be deleted.
 - Outsiders get 404 for everything of a team's. A request that's bad in itself may get its 400 first,
   whether or not the team exists.
-- Sizes: a trace has up to 1 GiB, in lines of up to 1 MiB. A rule set has up to 256 lines, 5,000
-  rules and 2 MiB. A name has up to 200 bytes.
+- Sizes: a trace, whether CSV or a dump, has up to 1 GiB, in lines of up to 1 MiB. A rule set has up
+  to 256 lines, 5,000 rules and 2 MiB. A name has up to 200 bytes.
 - Quotas: a team has up to 50,000 traces, 100 GiB of them, 1,000 rule sets, 100 keys, and 1,000
   members and invitations. One person founds up to 100 teams. Nothing is deleted to make room.
