@@ -78,7 +78,11 @@ const clean_trace = """
   """
 
 fn upload(client: TestClient, rules: Str, file: Str = clean_trace) -> Reply {
-  client.post("{rules}/traces?name={client.name}.csv", file, :text)
+  upload_with(client, rules, file, "name={client.name}.csv")
+}
+
+fn upload_with(client: TestClient, rules: Str, file: Str, query: Str) -> Reply {
+  client.post("{rules}/traces?{query}", file, :text)
 }
 
 // Returns the new trace's path.
@@ -607,7 +611,7 @@ fn upload_dump(
   dump: Str,
   query: Str = "clock=clk&scope=tb",
 ) -> Reply {
-  client.post("{rules}/traces?{query}", dump, :text)
+  upload_with(client, rules, dump, query)
 }
 
 // Returns the new trace's path.
@@ -721,6 +725,64 @@ test "a dump that's unreadable says why, and has no results" with scenarios {
     as_csv = report_for(ann, add_dump(ann, rules, sample_dump, query: ""))
     expect as_csv.text_at("verdict") == "unreadable"
     expect as_csv.text_at("problem").contains("needs a clock")
+  })
+}
+
+const rst_resets = `[{"signal": "rst", "active": "high", "min_hold": 2}]`
+const small_trace = "cycle,rst\n0,1\n1,0\n"
+
+test "only an urgent trace is shown as urgent, and it gets the same findings" with scenarios {
+  with_server(() => {
+    ann = sign_up("ann")
+    team = found_team(ann)
+    rules = add_rules(ann, team, rst_resets)
+    for query in ["urgent=true", "urgent=false", ""] {
+      accepted = upload_with(ann, rules, small_trace, query)
+      expect accepted.status() == 202
+      trace = "{team}/traces/{accepted.text_at("id")}"
+      report = report_for(ann, trace)
+      for shown in [accepted.body, ann.get("{team}/traces").json_at("traces.0"), report.body] {
+        if query == "urgent=true" {
+          expect json.parse(shown).at("urgent").bool()
+        } else {
+          expect not shown.contains("urgent")
+        }
+      }
+
+      expect first_violations(report)
+        == ["rst is held for at least 2 cycles: 1", "rst is deasserted when the trace ends: null"]
+      expect sheet_for(ann, trace).body.lines() == [
+        "first_violation,kind,reset,other_signal,rule",
+        "1,hold,rst,,rst is held for at least 2 cycles",
+      ]
+    }
+  })
+}
+
+test "an upload is refused unless its urgent is true or false" with scenarios {
+  with_server(() => {
+    ann = sign_up("ann")
+    team = found_team(ann)
+    rules = add_rules(ann, team, rst_resets)
+    for value in ["=yes", "=1", "=", "", "=0", "=on", "=TRUE", "=true+", "=true&urgent=yes"] {
+      expect upload_with(ann, rules, small_trace, "urgent{value}").status() == 400
+    }
+
+    expect ann.get("{team}/traces").int_at("traces.size") == 0
+  })
+}
+
+test "an urgent dump is shown with its clock and scope, and has the same findings and times"
+    with scenarios {
+  with_server(() => {
+    ann = sign_up("ann")
+    rules = add_rules(ann, found_team(ann), tx_resets)
+    ordinary = report_for(ann, add_dump(ann, rules, sample_dump))
+    urgent = report_for(ann, add_dump(ann, rules, sample_dump, "clock=clk&scope=tb&urgent=true"))
+    expect ["clock", "scope", "urgent"].map(field => urgent.json_at(field))
+      == [`"clk"`, `"tb"`, "true"]
+    expect urgent.json_at("rules") == ordinary.json_at("rules")
+    expect urgent.text_at("rules.0.time") == "25 ns"
   })
 }
 
@@ -909,7 +971,8 @@ fn set_up_customer(name: Str) -> Customer {
   _ = report_for(owner, add_trace(owner, rules, bad_trace.replace("tx", name)))
   dump = sample_dump.replace("tb", name).replace("tx", name).replace("b0 #", "b1 #")
   dump_rules = add_rules(owner, team, dump_resets.replace("tx", name))
-  _ = report_for(owner, add_dump(owner, dump_rules, dump, "name={name}.vcd&clock=clk&scope={name}"))
+  dump_query = "name={name}.vcd&clock=clk&scope={name}&urgent=true"
+  _ = report_for(owner, add_dump(owner, dump_rules, dump, dump_query))
   (key, spare_key) = (make_key(owner, team), make_key(owner, team))
   revoke_spare_key = owner.new_request("DELETE", "{team}/keys/{spare_key.text_at("id")}", "")
   Customer {

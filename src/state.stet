@@ -55,6 +55,7 @@ pub data Trace {
   uploaded_at: Moment,
   file: attachments.File,
   sampling: Sampling? = none,  // none for CSV
+  is_urgent: Bool = false,
 }
 
 pub data TraceIndexes { rule_set: store.Index<(Text, Text)> }

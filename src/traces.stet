@@ -32,8 +32,11 @@ pub fn add_routes(edit router: http.Router<Text>) {
   router.write("DELETE /teams/:team/traces/:id", delete)
 }
 
+// A query's Bool would take other words too.
+type TrueOrFalse = Text where it == "true" or it == "false", "must be true or false"
+
 // A clock makes the upload a VCD dump.
-data Label { name: Name?, clock: Name?, scope: Name? }
+data Label { name: Name?, clock: Name?, scope: Name?, urgent: TrueOrFalse = "false" }
   where scope is none or clock is not none, "can't have a scope without a clock"
 
 Label is http.Query { null_is_none = false }
@@ -41,7 +44,7 @@ Label is http.Query { null_is_none = false }
 fn Label.trace(self, rule_set: Str, uploaded_at: Moment, file: attachments.File) -> Trace {
   sampling = @clock.map(clock => Sampling { clock, scope: @scope })
   name = @name else if sampling is none { "trace.csv" } else { "trace.vcd" }
-  Trace { name, rule_set, uploaded_at, file, sampling }
+  Trace { name, rule_set, uploaded_at, file, sampling, is_urgent: @urgent == "true" }
 }
 
 data TraceSummary is Json {
@@ -50,6 +53,7 @@ data TraceSummary is Json {
   rule_set: Text,
   clock: Text?,
   scope: Text?,
+  urgent: Bool?,  // left out unless it's true
   uploaded_at: Moment,
   bytes: Int,
   verdict: Verdict,
@@ -65,6 +69,7 @@ fn summary(id: Str, trace: Trace, outcome: Outcome?, problem: Str?) -> TraceSumm
     rule_set: trace.rule_set,
     clock: trace.sampling?.clock,
     scope: trace.sampling?.scope,
+    urgent: if trace.is_urgent { true } else { none },
     uploaded_at: trace.uploaded_at,
     bytes: trace.file.blob.size,
     verdict: report.verdict(outcome),
