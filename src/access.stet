@@ -7,7 +7,7 @@ import server/jobs
 import server/marks
 import server/members { Members }
 import server/private_rows { Private, Reader }
-import ./checks { TraceKey }
+import ./backlog { Turn }
 import ./rule_set { RuleSet }
 import ./state { database, Role, State, Trace }
 
@@ -124,12 +124,12 @@ pub fn Viewer.read<T: Copy + Owned>(self, stored: Private<T>?) -> T {
   error.found(row.read(@reader))
 }
 
-// A worker gets just the trace that its job names, and that trace's rule set. Only the queue can
+// A worker gets just one trace of its job's team, and that trace's rule set. Only the queue can
 // make a Job. Returns none if the trace has been deleted.
-pub fn inputs_of(state: State, job: jobs.Job<TraceKey>) -> (Trace, RuleSet)? {
+pub fn inputs_of(state: State, job: jobs.Job<Turn>, id: Str) -> (Trace, RuleSet)? {
   claim before private_rows.read_as(team) { team == job.value.team }
 
   viewer = Viewer { reader: private_rows.read_as(job.value.team) }
-  trace = viewer.read(try state.traces.get(viewer.key(job.value.id)))
+  trace = viewer.read(try state.traces.get(viewer.key(id)))
   (trace, viewer.read(state.rule_sets.get(viewer.key(trace.rule_set))).rule_set)
 }

@@ -1,25 +1,27 @@
-// Checks uploaded traces in the background, on workers that all teams share.
+// Checks uploaded traces in the background, on workers that all teams share. backlog.stet says
+// which of a team's traces is next.
 //
 // This is a queue of saved jobs, and not server/work_queue, which forgets its jobs at a restart and
 // lets one tenant take every worker.
+import backoff
 import cores
 import error
-import json { Json }
+import system
 import tasks
 import server/attachments
 import server/blobs
 import server/http
 import server/jobs
-import server/private_rows { Private }
 import server/rules as store_rules
 import server/saved_state { Tx }
 import server/store
 import ./access
+import ./backlog { Turn }
 import ./checker { Findings }
 import ./dump_file
 import ./dump_problem
 import ./rule { Rule, rules_of }
-import ./state { database, FailedCheck, Outcome, State, Trace }
+import ./state { database, Outcome, State, Trace }
 import ./trace_file { Reader, Unreadable }
 import ./trace_format { are_findings_on }
 
@@ -30,21 +32,17 @@ const workers_per_team = 2
 // How much of a file is read before it's handed to a helper thread.
 const batch_bytes = 4 << 20
 
-pub data TraceKey { team: Text, id: Text }
-pub TraceKey is Json { is_saved = true }
-
-fn TraceKey.is_in(self, state: State) -> Bool { state.traces.has((@team, @id)) }
-
 data Checks {}
 
 Checks is jobs.Queue {
   name = "checks"
-  Value = TraceKey
+  Value = Turn
 }
 
 // Call this in the change that saves the trace, so that no crash can separate the two.
-pub fn request(edit tx: Tx, team: Str, id: Str) {
-  Checks {}.add(edit tx, team, TraceKey { team, id })
+pub fn request(edit state: State, edit tx: Tx, team: Str, id: Str, is_urgent: Bool) {
+  backlog.join(edit state, team, id, is_urgent)
+  Checks {}.add(edit tx, team, Turn { team, id })
 }
 
 pub fn add_workers(edit router: http.Router<Text>) {
@@ -60,32 +58,43 @@ pub fn add_workers(edit router: http.Router<Text>) {
   router.background(() => Checks {}.run(database, :exact, try_check, save, options))
 }
 
-fn try_check(job: jobs.Job<TraceKey>) -> Outcome? {
+fn try_check(job: jobs.Job<Turn>) -> Outcome? {
   // The last try couldn't note its own failure if it panicked, hit a limit or had no working disk.
   if job.earlier_tries > 0 { note_failure(job.value) }
-  check(job) catch failure {
+  id = try begin(job.value)
+  check(job, (job.value.team, id)) catch failure {
     note_failure(job.value)
     fail failure
   }
 }
 
-fn note_failure(key: TraceKey) {
+// This waits for a store that's failing. If the try failed instead, its turn would be put off, and
+// the next trace in line could be left without one.
+fn begin(turn: Turn) -> Text? {
+  backoff.retry_any_failure(max_attempts: system.no_limit, max_delay: 1s, attempt: () => {
+    database.change(store_rules.no_caller(), (state, tx) => {
+      tx.allow_when_full()
+      backlog.begin(edit state, turn)
+    })
+  })
+}
+
+fn note_failure(turn: Turn) {
   // A shutdown isn't a failure. A try that ran out of time is noted by the next.
   if tasks.is_canceled() { return }
-  database.change(store_rules.no_caller(), (state, _) => {
-    row = (key.team, key.id)
-    if state.is_waiting(row) and not state.failed_checks.has(row) {
-      state.failed_checks.insert(row, Private(key.team, FailedCheck {}))
-    }
-  }) catch e {
+  database.change(
+    store_rules.no_caller(),
+    (state, _) => backlog.put_off(edit state, turn),
+  ) catch e {
     Log.line("couldn't note that a check has failed, which is left to its next try: {e}")
   }
 }
 
 // Returns none if the trace has been deleted.
-fn check(job: jobs.Job<TraceKey>) -> Outcome? {
-  (trace, rule_set) = try store.read_state(database.state(), state => access.inputs_of(state, job))
-  check_file(job.value, rules_of(rule_set), trace) catch e {
+fn check(job: jobs.Job<Turn>, key: (Text, Text)) -> Outcome? {
+  (trace, rule_set) =
+    try store.read_state(database.state(), state => access.inputs_of(state, job, key.1))
+  check_file(key, rules_of(rule_set), trace) catch e {
     match e {
       Unreadable(why) => :unreadable(why.message())
       dump_problem.Unreadable(why) => :unreadable(why.message())
@@ -97,7 +106,7 @@ fn check(job: jobs.Job<TraceKey>) -> Outcome? {
 
 type Deleted {}
 
-fn check_file(key: TraceKey, take rules: List<Rule>, trace: Trace) -> Outcome {
+fn check_file(key: (Text, Text), take rules: List<Rule>, trace: Trace) -> Outcome {
   if trace.sampling is some(sampling) {
     var reading = DumpReading { reader: dump_file.Reader(rules, sampling.clock, sampling.scope) }
     read_file(key, trace.file, chunk => reading.add(chunk))
@@ -111,10 +120,10 @@ fn check_file(key: TraceKey, take rules: List<Rule>, trace: Trace) -> Outcome {
 
 // server/attachments can only send a file to a client, so this reads it through server/blobs, which
 // stores it.
-fn read_file<E>(key: TraceKey, file: attachments.File, add: fn([u8]) fails E) {
+fn read_file<E>(key: (Text, Text), file: attachments.File, add: fn([u8]) fails E) {
   blobs.read(database.upload_folder(), file.blob, 0, file.blob.size, chunk => {
     // A check can take minutes, and the team's next trace may be waiting for this worker.
-    if not store.read_state(database.state(), state => key.is_in(state)) { fail Deleted {} }
+    if not store.read_state(database.state(), state => state.traces.has(key)) { fail Deleted {} }
     add(chunk)
   })
 }
@@ -162,10 +171,6 @@ fn on_helper_thread<T: Copy + Owned, E: Copy>(
   cores.compute(work) else fail error.unavailable("the check was interrupted")
 }
 
-fn save(edit state: State, edit _tx: Tx, key: TraceKey, outcome: Outcome?) {
-  found = outcome else return
-  if key.is_in(state) {
-    state.outcomes.insert((key.team, key.id), Private(key.team, found))
-    state.failed_checks.remove((key.team, key.id))
-  }
+fn save(edit state: State, edit _tx: Tx, turn: Turn, outcome: Outcome?) {
+  backlog.finish(edit state, turn, outcome)
 }

@@ -909,6 +909,126 @@ test "whenever long traces are deleted, their team's next one waits for one read
   })
 }
 
+// Its check takes `long_check` under `main_with_slow_reads`.
+const long_rst_trace = small_trace + "\n".repeat(small_file_bytes)
+
+// Returns the new trace's path.
+fn add_named(
+  client: TestClient,
+  rules: Str,
+  name: Str,
+  file: Str,
+  is_urgent: Bool = false,
+) -> Text {
+  accepted = upload_with(client, rules, file, "name={name}&urgent={is_urgent}")
+  "{rules.cut_text("/rule-sets/").0}/traces/{accepted.text_at("id")}"
+}
+
+// Uploads ten long traces, named 0 to 9, of which the first two are then being checked. They begin
+// 2 s apart, so that the two workers never finish together.
+fn add_backlog(client: TestClient, rules: Str) {
+  for i in 0..10 {
+    _ = add_named(client, rules, "{i}", long_rst_trace)
+    if i < 2 { wait(2s) }
+  }
+}
+
+// The names of the team's traces that have their verdicts, oldest first.
+fn checked_names(client: TestClient, team: Str) -> List<Text> {
+  traces = json.parse(client.get("{team}/traces").body)
+  var names = List<Text>()
+  for trace in traces.at("traces").items() {
+    if trace.at("verdict").text() != "waiting" { names.insert(0, trace.at("name").text()) }
+  }
+
+  names
+}
+
+// Waits for all of the team's verdicts, and returns their names in the order that they came. Those
+// that came within a second of each other may be oldest first.
+fn order_of_verdicts(client: TestClient, team: Str) -> Text {
+  var order = List<Text>()
+  for _ in 0..300 {
+    is_done = count_waiting(client, team) == 0
+    for name in checked_names(client, team) { order.push_unique(name) }
+    if is_done { return order.join(" ") }
+    wait(1s)
+  }
+
+  panic("only {order} were checked")
+}
+
+test "a script's urgent trace skips its team's backlog, and an ordinary one goes last"
+    with scenarios {
+  scenarios.run(main_with_slow_reads, () => {
+    ann = sign_up("ann")
+    team = found_team(ann)
+    (rules, script) = (add_rules(ann, team, rst_resets), script_with("ann", make_key(ann, team)))
+    add_backlog(ann, rules)
+    _ = add_named(script, rules, "ordinary", small_trace)
+    _ = add_named(script, rules, "urgent", small_trace, is_urgent: true)
+    expect order_of_verdicts(ann, team) == "0 urgent 1 2 3 4 5 6 7 8 ordinary 9"
+  })
+}
+
+test "urgent traces begin in the order that they came, and stop no check" with scenarios {
+  scenarios.run(main_with_slow_reads, () => {
+    ann = sign_up("ann")
+    team = found_team(ann)
+    rules = add_rules(ann, team, rst_resets)
+    add_backlog(ann, rules)
+    urgent = ["A", "B", "C"].map(name => add_named(ann, rules, name, long_rst_trace, true))
+    is_deleted = each(false, true)
+    if is_deleted { expect ann.delete(urgent[1]).status() == 204 }
+
+    // If either had started again, it would take until 4 s after this.
+    wait(long_check - 1s)
+    expect checked_names(ann, team) == ["0", "1"]
+    expect order_of_verdicts(ann, team)
+      == if is_deleted { "0 1 A C 2 3 4 5 6 7 8 9" } else { "0 1 A B C 2 3 4 5 6 7 8 9" }
+  })
+}
+
+test "an urgent trace still goes first after a restart" with scenarios {
+  scenarios.run(main_with_slow_reads, () => {
+    ann = sign_up("ann")
+    team = found_team(ann)
+    rules = add_rules(ann, team, rst_resets)
+    add_backlog(ann, rules)
+    urgent = add_named(ann, rules, "urgent", small_trace, is_urgent: true)
+    match each(0..3) {
+      0 => kill()
+      1 => power_loss()
+      else => send_sigterm()
+    }
+
+    start([])
+    expect ann.get(urgent).json_at("urgent") == "true"
+    expect order_of_verdicts(ann, team) == "urgent 0 1 2 3 4 5 6 7 8 9"
+  })
+}
+
+test "an urgent trace that's waiting for another try holds up no other" with scenarios {
+  scenarios.run(main_with_slow_reads, () => {
+    ann = sign_up("ann")
+    team = found_team(ann)
+    rules = add_rules(ann, team, rst_resets)
+    urgent = add_named(ann, rules, "urgent", long_rst_trace, is_urgent: true)
+    kill()
+    path = only_upload()
+    stored = read_file_bytes(path) else panic("the trace isn't at {path}")
+    write_file(path, stored.replace("1,0", "1,1"))
+    start([])
+    expect becomes_true(long_check + 1s, () => problem_of(ann, urgent) == failed_check)
+
+    ordinary = add_named(ann, rules, "ordinary", small_trace)
+    expect becomes_true(1s, () => is_checked(ann, ordinary))
+    expect problem_of(ann, urgent) == failed_check and not is_checked(ann, urgent)
+    write_file(path, stored)
+    expect report_for(ann, urgent).int_at("rules.0.first_violation") == 1
+  })
+}
+
 fn make_key(person: TestClient, team: Str) -> Reply {
   person.post("{team}/keys", "label={person.name}&password={person.name}+password", :form)
 }

@@ -1,16 +1,23 @@
 // In a scene, computing takes no time. So to make a check long, this disk takes a while to read
-// each piece of any file that's larger than `small_file_bytes`.
+// each piece of a trace that's padded with `small_file_bytes` blank lines or more. The store's own
+// files are read at the usual speed.
 import system { Disk, OpenFile }
 import tasks
 
 pub const small_file_bytes = 1_000
 pub const long_check = 20s
 
+// Half will do, since a test may cut a file short.
+fn is_padded(piece: [u8]) -> Bool { piece.contains("\n".repeat(small_file_bytes / 2)) }
+
 pub data SlowReads {}
 
 pub SlowReads is Disk {
   fn read_at_yielding(self, file: OpenFile, at: Int, edit into: [u8]) -> Disk.read_at_yielding {
-    if into.size > small_file_bytes { _ = tasks.sleep(long_check) }
+    if Disk.read_at(file, at, edit into) is :ok(n) and is_padded(into[..n]) {
+      _ = tasks.sleep(long_check)
+    }
+
     match Disk.read_at_yielding(file, at, edit into) {
       :ok(n) => :ok(n)
       :failed(e) => :failed(e)

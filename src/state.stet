@@ -71,6 +71,30 @@ pub type Outcome = checked(Findings) | unreadable(Text)
 // Says that a waiting trace's check has failed on the server. Only the log says why.
 pub data FailedCheck {}
 
+// Where a waiting trace stands among its team's. After a failed check, it's put off until the turn
+// with that id is tried again, and is then a retry.
+pub type Place = urgent | ordinary | retry | put_off(Text)
+
+// The line is by team, rank and id. Ids sort in the order that their traces were accepted.
+pub data PlaceIndexes {
+  line: store.Index<(Text, Int, Text)>,
+  put_off_by: store.Index<(Text, Text)>,
+}
+
+const urgent_rank = 0
+
+pub PlaceIndexes is store.Indexes<(Text, Text), Private<Place>> {
+  fn add_keys(edit self, key: (Text, Text), place: Private<Place>) {
+    (team, id) = key
+    match place.read_for_index(@line) {
+      :urgent => @line.add((team, urgent_rank, id))
+      :ordinary => @line.add((team, urgent_rank + 1, id))
+      :retry => @line.add((team, urgent_rank + 2, id))
+      :put_off(turn) => @put_off_by.add_unique((team, turn))
+    }
+  }
+}
+
 // A `Private` row's owner is its team, and only access.stet can look inside it.
 pub type State {
   pub teams: store.Table<Text, Private<Team>, store.InMemory, TeamIndexes> = store.Table(),
@@ -88,6 +112,11 @@ pub type State {
   pub traces: store.Table<(Text, Text), Private<Trace>, store.OnDisk, TraceIndexes> = store.Table(),
   pub outcomes: store.Table<(Text, Text), Private<Outcome>, store.OnDisk> = store.Table(),
   pub failed_checks: store.Table<(Text, Text), Private<FailedCheck>, store.OnDisk> = store.Table(),
+  pub places: store.Table<(Text, Text), Private<Place>, store.OnDisk, PlaceIndexes> = store.Table(),
+
+  // The id of the trace that each turn is checking, by team and turn. This isn't saved, so a check
+  // that a restart cuts short is back in its place.
+  pub under_way: store.Table<(Text, Text), Text, store.Unsaved> = store.Table(),
 }
 
 pub State is store.Tables
@@ -107,13 +136,24 @@ pub State is saved_state.Stored {
   // one that a request may break, and it then gets 409 with that message.
   fn rules(before: State, after: State, edit tx: Tx) {
     // A new table won't compile until it's listed here.
-    State { teams, seats: _, invitations: _, rule_sets, traces, outcomes, failed_checks } = after
+    State {
+      teams,
+      seats: _,
+      invitations: _,
+      rule_sets,
+      traces,
+      outcomes,
+      failed_checks,
+      places,
+      under_way: _,
+    } = after
 
     is_filed_right = teams.all_changes(before.teams, (id, _, row) => is_owned_by(id, row))
       and rule_sets.all_changes(before.rule_sets, (key, _, row) => is_owned_by(key.0, row))
       and traces.all_changes(before.traces, (key, _, row) => is_owned_by(key.0, row))
       and outcomes.all_changes(before.outcomes, (key, _, row) => is_owned_by(key.0, row))
       and failed_checks.all_changes(before.failed_checks, (key, _, row) => is_owned_by(key.0, row))
+      and places.all_changes(before.places, (key, _, row) => is_owned_by(key.0, row))
 
     kept_is_filed_right =
       tx.keeps_rule("a row is private to the team that it's filed under", is_filed_right)

@@ -53,6 +53,11 @@ fn add_failed_trace(edit state: State, owner: Str = "red") {
   state.failed_checks.put(("red", "1"), Private(owner, FailedCheck {}))
 }
 
+fn add_waiting_trace(edit state: State, id: Str, place: Place, owner: Str = "red") {
+  state.traces.put(("red", id), a_trace("red"))
+  state.places.put(("red", id), Private(owner, place))
+}
+
 test "a row is private to the team that it's filed under" {
   team = Private("blue", Team { name: "a team", founder: "ann" })
   expect not is_allowed("ann", state => state.teams.put("red", team))
@@ -64,6 +69,7 @@ test "a row is private to the team that it's filed under" {
   })
 
   expect not is_allowed("ann", state => add_failed_trace(edit state, owner: "blue"))
+  expect not is_allowed("ann", state => add_waiting_trace(edit state, "1", :urgent, owner: "blue"))
 }
 
 test "one person founds at most 100 teams" {

@@ -121,7 +121,7 @@ fn upload(
       trace_id = tx.new_id()
       trace = label.trace(id, tx.now, file)
       state.traces.insert((team, trace_id), Private(team, trace))
-      checks.request(edit tx, team, trace_id)
+      checks.request(edit state, edit tx, team, trace_id, trace.is_urgent)
       Accepted(summary(trace_id, trace, outcome: none, problem: none)).respond()
     },
   )
@@ -195,6 +195,7 @@ fn delete(caller: SignedIn<Text>, request: Request, team: Str, id: Str) -> Respo
     state.traces.remove(viewer.key(id))
     state.outcomes.remove(viewer.key(id))
     state.failed_checks.remove(viewer.key(id))
+    state.places.remove(viewer.key(id))
     http.empty(204)
   })
 }
