@@ -18,6 +18,12 @@ pub fn join(edit state: State, team: Str, id: Str, is_urgent: Bool) {
   place(edit state, team, id, if is_urgent { :urgent } else { :ordinary })
 }
 
+// Call this in the change that checks or deletes the trace.
+pub fn leave(edit state: State, key: (Text, Text)) {
+  state.failed_checks.remove(key)
+  state.places.remove(key)
+}
+
 fn place(edit state: State, team: Str, id: Str, at: Place) {
   state.places.put((team, id), Private(team, at))
 }
@@ -66,7 +72,6 @@ pub fn finish(edit state: State, turn: Turn, outcome: Outcome?) {
   if state.traces.has(key) {
     found = outcome else panic("a check has an outcome unless its trace was deleted")
     state.outcomes.insert(key, Private(turn.team, found))
-    state.failed_checks.remove(key)
-    state.places.remove(key)
+    leave(edit state, key)
   }
 }

@@ -9,6 +9,7 @@ import server/rules
 import server/sheets
 import server/verbs { Verbs }
 import ./access { Viewer }
+import ./backlog
 import ./checker { Findings }
 import ./checks
 import ./paging { Wanted }
@@ -194,8 +195,7 @@ fn delete(caller: SignedIn<Text>, request: Request, team: Str, id: Str) -> Respo
     if not state.traces.has(viewer.key(id)) { fail error.not_found() }
     state.traces.remove(viewer.key(id))
     state.outcomes.remove(viewer.key(id))
-    state.failed_checks.remove(viewer.key(id))
-    state.places.remove(viewer.key(id))
+    backlog.leave(edit state, viewer.key(id))
     http.empty(204)
   })
 }
