@@ -18,6 +18,13 @@ pub fn join(edit state: State, team: Str, id: Str, is_urgent: Bool) {
   place(edit state, team, id, if is_urgent { :urgent } else { :ordinary })
 }
 
+// A trace that has been waiting since before there were urgent ones has a turn, but no place.
+pub fn join_if_left_out(edit state: State, key: (Text, Text)) {
+  if state.is_waiting(key) and not state.places.has(key) {
+    place(edit state, key.0, key.1, if state.failed_checks.has(key) { :retry } else { :ordinary })
+  }
+}
+
 // Call this in the change that checks or deletes the trace.
 pub fn leave(edit state: State, key: (Text, Text)) {
   state.failed_checks.remove(key)
@@ -32,25 +39,17 @@ fn place(edit state: State, team: Str, id: Str, at: Place) {
 // to repeat.
 pub fn begin(edit state: State, turn: Turn) -> Text? {
   state.under_way.remove(turn.key())
-  line_up_own_traces(edit state, turn)
+
+  // If a check failed in this turn's last try, that trace has waited long enough.
+  if state.places.find(it => it.put_off_by, turn.key()) is some((failed, _)) {
+    place(edit state, turn.team, failed.1, :retry)
+  }
+
   taken = state.under_way.all().under(turn.team).values()
   front = state.places.all_by(it => it.line).under(turn.team).limit(taken.size + 1).keys()
   (_, id) = try front.first_where(key => not taken.has(key.1))
   state.under_way.insert(turn.key(), id)
   id
-}
-
-fn line_up_own_traces(edit state: State, turn: Turn) {
-  // The trace that failed in this turn's last try has waited long enough.
-  if state.places.find(it => it.put_off_by, turn.key()) is some(((_, id), _)) {
-    place(edit state, turn.team, id, :retry)
-  }
-
-  // A trace that was uploaded before there were urgent ones has its turn, but no place.
-  if state.is_waiting(turn.key()) and not state.places.has(turn.key()) {
-    has_failed = state.failed_checks.has(turn.key())
-    place(edit state, turn.team, turn.id, if has_failed { :retry } else { :ordinary })
-  }
 }
 
 // Notes that the turn's check has failed, if it has one, and takes that trace out of the line until

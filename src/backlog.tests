@@ -113,13 +113,19 @@ fn check_next(edit state: State, turn: Turn) -> Text {
   id
 }
 
-test "an urgent trace skips a backlog that the old build left, whose retry goes last" {
+test "traces that the old build left waiting keep their order, behind an urgent one" {
   var state = State {}
-  var turns = ["0", "1", "2"].map(id => upload_by_old_build(edit state, id))
-  state.failed_checks.put((team, "0"), Private(team, FailedCheck {}))
-  turns.push(upload(edit state, "3", is_urgent: false))
-  turns.push(upload(edit state, "4", is_urgent: true))
-  expect turns.map(turn => check_next(edit state, turn)) == ["4", "1", "2", "3", "0"]
+  var turns =
+    ["failed", "gone", "done", "old 1", "old 2"].map(id => upload_by_old_build(edit state, id))
+  state.failed_checks.put((team, "failed"), Private(team, FailedCheck {}))
+  state.traces.remove((team, "gone"))
+  state.outcomes.put((team, "done"), Private(team, an_outcome))
+  turns.push(upload(edit state, "ordinary", is_urgent: false))
+  turns.push(upload(edit state, "urgent", is_urgent: true))
+
+  for key in state.traces.all().keys() { join_if_left_out(edit state, key) }
+  expect turns.map(turn => check_next(edit state, turn))
+    == ["urgent", "old 1", "old 2", "ordinary", "failed", "nothing", "nothing"]
 }
 
 test "a turn takes only its own team's traces" {

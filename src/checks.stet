@@ -55,7 +55,21 @@ pub fn add_workers(edit router: http.Router<Text>) {
     limits: tasks.Limits { cpu: :total(30m) },
   }
 
-  router.background(() => Checks {}.run(database, :exact, try_check, save, options))
+  router.background(() => {
+    place_old_traces()
+    Checks {}.run(database, :exact, try_check, save, options)
+  })
+}
+
+fn place_old_traces() {
+  if database.state().has_placed_old_traces { return }
+  for part in store.read_state(database.state(), state => state.traces.split(:all, 1_000)) {
+    database.change(store_rules.no_caller(), (state, _) => {
+      for key in state.traces.keys_in(part) { backlog.join_if_left_out(edit state, key) }
+    })
+  }
+
+  database.change(store_rules.no_caller(), (state, _) => state.has_placed_old_traces = true)
 }
 
 fn try_check(job: jobs.Job<Turn>) -> Outcome? {

@@ -113,6 +113,7 @@ pub type State {
   pub outcomes: store.Table<(Text, Text), Private<Outcome>, store.OnDisk> = store.Table(),
   pub failed_checks: store.Table<(Text, Text), Private<FailedCheck>, store.OnDisk> = store.Table(),
   pub places: store.Table<(Text, Text), Private<Place>, store.OnDisk, PlaceIndexes> = store.Table(),
+  pub has_placed_old_traces: Bool = false,
 
   // The id of the trace that each turn is checking, by team and turn. This isn't saved, so a check
   // that a restart cuts short is back in its place.
@@ -145,6 +146,7 @@ pub State is saved_state.Stored {
       outcomes,
       failed_checks,
       places,
+      has_placed_old_traces: _,
       under_way: _,
     } = after
 
