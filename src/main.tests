@@ -1029,6 +1029,50 @@ test "an urgent trace that's waiting for another try holds up no other" with sce
   })
 }
 
+test "when members upload at the same time, all of their urgent traces go first" with scenarios {
+  scenarios.run(main_with_slow_reads, () => {
+    (ann, bo) = (sign_up("ann"), sign_up("bo"))
+    team = found_team(ann)
+    _ = add_member(ann, team, bo)
+    rules = add_rules(ann, team, rst_resets)
+    for name in ["0", "1"] {
+      _ = add_named(ann, rules, name, long_rst_trace)
+      wait(2s)
+    }
+
+    uploads = [(ann, "ordinary"), (bo, "urgent"), (bo, "ordinary"), (ann, "urgent")]
+    traces = simulate(only: [], () => {
+      tasks.map(
+        uploads,
+        ((client, name)) => add_named(client, rules, name, long_rst_trace, name == "urgent"),
+      )
+    })
+
+    wait(2 * long_check)
+    expect traces.map(trace => is_checked(ann, trace)) == [false, true, false, true]
+    wait(long_check)
+    expect count_waiting(ann, team) == 0
+  })
+}
+
+test "whatever fails as turns take each other's traces, every trace gets its report"
+    with scenarios {
+  set_time_limit(5m)
+  scenarios.run(main_with_slow_reads, () => {
+    ann = sign_up("ann")
+    team = found_team(ann)
+    rules = add_rules(ann, team, rst_resets)
+    ahead = ["0", "1"].map(name => add_named(ann, rules, name, long_rst_trace))
+    behind = [false, true].map(is_urgent => add_named(ann, rules, "run", small_trace, is_urgent))
+    wait(long_check - 1s)
+    simulate(() => wait(2s))  // All four are checked in this time.
+    for trace in ahead + behind {
+      report = report_for(ann, trace)
+      expect report.int_at("rules.0.first_violation") == 1 and not report.contains("problem")
+    }
+  })
+}
+
 fn make_key(person: TestClient, team: Str) -> Reply {
   person.post("{team}/keys", "label={person.name}&password={person.name}+password", :form)
 }

@@ -172,6 +172,7 @@ pub State is saved_state.Stored {
     guard_rule_sets(before, after, edit tx)
     guard_traces(before, after, edit tx)
     guard_failed_checks(before, after, edit tx)
+    guard_backlogs(before, after, edit tx)
   }
 }
 
@@ -305,4 +306,30 @@ fn guard_failed_checks(before: State, after: State, edit tx: Tx) {
   kept_only_waiting =
     tx.keeps_rule("a failed check is kept just as long as its trace waits", only_waiting)
   proved require kept_only_waiting
+}
+
+fn guard_backlogs(before: State, after: State, edit tx: Tx) {
+  State { traces, outcomes, places, under_way, .. } = after
+
+  only_waiting = places.all_changes(before.places, (key, _, now) => {
+    (now is not none) == after.is_waiting(key)
+  })
+    and traces.all_changes(before.traces, (key, _, _) => traces.has(key) or not places.has(key))
+    and outcomes.all_changes(before.outcomes, (key, _, _) => not places.has(key))
+
+  kept_only_waiting = tx.keeps_rule("a place is kept just as long as its trace waits", only_waiting)
+  proved require kept_only_waiting
+
+  is_in_order = under_way.all_changes(before.under_way, ((team, _), _, now) => {
+    id = now else return true
+    if places.count_by(it => it.line, (team, urgent_rank, id)) > 0 { return true }
+    begun = under_way.all().under(team).values()
+    for row in places.all_by(it => it.line).under((team, urgent_rank)) {
+      if not begun.has(row.key().1) { return false }
+    }
+
+    true
+  })
+
+  tx.guard_rule("no other trace of a team's begins while an urgent one waits", is_in_order)
 }

@@ -176,3 +176,37 @@ test "a failed check is kept just as long as its trace waits" {
     if is_cleared { state.failed_checks.remove(("red", "1")) }
   }) == (is_cleared == (is_checked or is_deleted))
 }
+
+test "a place is kept just as long as its trace waits" {
+  expect is_allowed("ann", state => add_waiting_trace(edit state, "1", :ordinary))
+  place = Private("red", Place.urgent)
+  expect not is_allowed("ann", state => state.places.put(("red", each("0", "1")), place))
+
+  (is_checked, is_deleted) = each((true, false), (false, true), (false, false))
+  is_cleared = each(false, true)
+  expect is_allowed_after(state => add_waiting_trace(edit state, "1", :ordinary), "ann", state => {
+    if is_checked { state.outcomes.put(("red", "1"), an_outcome("red")) }
+    if is_deleted { state.traces.remove(("red", "1")) }
+    if is_cleared { state.places.remove(("red", "1")) }
+  }) == (is_cleared == (is_checked or is_deleted))
+}
+
+// Returns whether a turn may begin trace 1, when trace 2 is at `other`.
+fn may_begin(place: Place, other: Place, has_other_begun: Bool = false) -> Bool {
+  is_allowed_after(
+    state => {
+      add_waiting_trace(edit state, "1", place)
+      add_waiting_trace(edit state, "2", other)
+      if has_other_begun { state.under_way.put(("red", "2"), "2") }
+    },
+    "",
+    state => state.under_way.put(("red", "1"), "1"),
+  )
+}
+
+test "no other trace of a team's begins while an urgent one waits" {
+  expect not may_begin(each(:ordinary, :retry), other: :urgent)
+  expect may_begin(:ordinary, other: :urgent, has_other_begun: true)
+  expect may_begin(:ordinary, other: each(:ordinary, :retry, :put_off("2")))
+  expect may_begin(:urgent, other: :urgent)
+}
