@@ -72,8 +72,8 @@
 - A check that fails because of the machine is tried again, and its trace stays `waiting`. That
   includes a file that's damaged or missing on the disk, until it's restored. From the first failed
   try until it's checked, the trace has a `problem`, which the page shows and which names no path.
-  If the try panicked, hit a limit or couldn't write to the disk, that waits for the next try. A
-  restart isn't a failed try.
+  If the try couldn't write to the disk, that waits for the next try, unless the server restarts
+  first. A restart isn't a failed try.
 - Anyone who can reach the server may sign up and found teams, since it runs on a company's own
   network.
 - An invitation works once, for a week. It ends if its maker stops being an owner.

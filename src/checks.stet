@@ -47,12 +47,13 @@ pub fn request(edit state: State, edit tx: Tx, team: Str, id: Str, is_urgent: Bo
 
 pub fn add_workers(edit router: http.Router<Text>) {
   // A bad file is an outcome. A try only fails if the machine does, so it's never given up.
+  // `within_limits` takes the place of the queue's own.
   options = jobs.Options {
     give_up: :not_ever,
     max_concurrent: workers,
     max_concurrent_per_owner: workers_per_team,
-    try_timeout: 2h,
-    limits: tasks.Limits { cpu: :total(30m) },
+    try_timeout: forever,
+    limits: tasks.Limits { cpu: :total(forever) },
   }
 
   router.background(() => {
@@ -73,12 +74,21 @@ fn place_old_traces() {
 }
 
 fn try_check(job: jobs.Job<Turn>) -> Outcome? {
-  // The last try couldn't note its own failure if it panicked, hit a limit or had no working disk.
+  // The last try couldn't note its own failure if it had no working disk, or failed as it saved.
   if job.earlier_tries > 0 { note_failure(job.value) }
   id = try begin(job.value)
-  check(job, (job.value.team, id)) catch failure {
+  within_limits(() => check(job, (job.value.team, id))) catch failure {
     note_failure(job.value)
     fail failure
+  }
+}
+
+// A check that's stopped leaves its try running, to note the failure while it still knows the
+// trace.
+fn within_limits(work: concurrent fn() -> Outcome? fails error.Error) -> Outcome? {
+  limits = tasks.Limits { cpu: :total(30m) }
+  tasks.isolated(limits, f: () => tasks.limit_waits(2h, work)) catch tasks.StopReport(why) {
+    fail error.other("the check was stopped: {why}")
   }
 }
 
@@ -94,7 +104,7 @@ fn begin(turn: Turn) -> Text? {
 }
 
 fn note_failure(turn: Turn) {
-  // A shutdown isn't a failure. A try that ran out of time is noted by the next.
+  // A shutdown isn't a failure.
   if tasks.is_canceled() { return }
   database.change(
     store_rules.no_caller(),

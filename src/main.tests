@@ -529,6 +529,13 @@ test "a check that runs out of time gives its trace a problem too" with scenario
     trace = add_trace(ann, add_rules(ann, found_team(ann)), clean_trace + "\n".repeat(24 << 20))
     wait(2h - 1m, jumps: 1_000)  // With fewer, a jump of the clock would time out one read.
     expect problem_of(ann, trace) is none
+    since = checkpoint()
+    if each(false, true) {  // The server is killed before the next try.
+      while not since.was_logged("failed, so it will be retried") { wait(100ms) }
+      kill()
+      start([])
+    }
+
     wait(2m)
     expect problem_of(ann, trace) == failed_check
   })
