@@ -8,7 +8,7 @@ class Element {
   children = []
   parent = null
   id = ""; src = ""; href = ""; download = ""; accept = ""
-  hidden = false; disabled = false; required = false
+  hidden = false; disabled = false; required = false; checked = false
   onclick = null; onchange = null; onsubmit = null
   files = []
   #value = ""

@@ -161,6 +161,35 @@ async function aMemberUploadsADumpAndThenACsvTrace() {
   assert.equal(tab.text("report-note"), "the dump has no signal named c&k+[0]")
 }
 
+async function theUrgentBoxHoldsForOneAcceptedUpload() {
+  const { token, team } = await newMember("max")
+  const tab = await logIn("max")
+  const box = tab.field("Urgent")
+  assert(!box.checked)
+  box.checked = true
+
+  // An upload that's refused or lost leaves it ticked, for the next attempt.
+  await upload(tab, "n".repeat(201), cleanTrace)
+  tab.isOffline = true
+  await upload(tab, "lost.csv", cleanTrace)
+  tab.isOffline = false
+  assert(box.checked)
+
+  await upload(tab, "debug.csv", cleanTrace)
+  assert(!box.checked)
+  await upload(tab, "next.csv", cleanTrace)
+  box.checked = true
+  tab.field("Clock").value = "clk"
+  await upload(tab, "debug.vcd", noisyDump)
+  assert(!box.checked)
+
+  await settle(tab)
+  assert.deepEqual(tab.cells("traces").map(([name, , , priority]) => [name, priority]),
+    [["debug.vcd", "Urgent"], ["next.csv", ""], ["debug.csv", "Urgent"]])
+  const { traces } = await call(token, "GET", `${team}/traces`)
+  assert.deepEqual(traces.map(trace => trace.urgent), [true, undefined, true])
+}
+
 async function aTraceGoesToTheChosenTeamAndRuleSet() {
   const { token } = await newMember("bo")
   const blue = `/teams/${(await call(token, "POST", "/teams", { name: "blue" })).id}`
@@ -413,6 +442,7 @@ try {
   await start()
   await aMemberUploadsTracesAndReadsTheirReports()
   await aMemberUploadsADumpAndThenACsvTrace()
+  await theUrgentBoxHoldsForOneAcceptedUpload()
   await aTraceGoesToTheChosenTeamAndRuleSet()
   await aRefusedUploadIsShownAndCanBeTriedAgain()
   await loggingInAndOut()

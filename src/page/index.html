@@ -28,6 +28,7 @@
   <form id="upload">
     <label>Rule set <select id="rule-set" required></select></label>
     <label>Trace <input id="file" type="file" accept=".csv,text/csv,.vcd" required></label>
+    <label>Urgent <input id="urgent" type="checkbox" autocomplete="off"></label>
     <fieldset>
       <legend>For a .vcd file</legend>
       <label>Clock <input id="clock" placeholder="clk"></label>
@@ -49,7 +50,7 @@
 
   <h2>Traces</h2>
   <table>
-    <thead><tr><th>Name</th><th>Uploaded</th><th>Verdict</th><th></th></tr></thead>
+    <thead><tr><th>Name</th><th>Uploaded</th><th>Verdict</th><th>Priority</th><th></th></tr></thead>
     <tbody id="traces"></tbody>
   </table>
   <button id="newer" hidden>Newer</button>

@@ -125,7 +125,8 @@ async function showTraces() {
     const disabled = trace.verdict === "waiting"
     const open = make("button", { id: `open-${trace.id}`, onclick, disabled }, "Report")
     const verdict = trace.problem ? `${trace.verdict}: ${trace.problem}` : trace.verdict
-    return row(trace.name, new Date(trace.uploaded_at).toLocaleString(), verdict, open)
+    const priority = trace.urgent ? make("strong", {}, "Urgent") : ""
+    return row(trace.name, new Date(trace.uploaded_at).toLocaleString(), verdict, priority, open)
   }))
 
   // A button that had the focus has just been replaced.
@@ -150,15 +151,17 @@ function samplingQuery(file) {
 async function upload() {
   const [file] = element("file").files
   const sampling = samplingQuery(file)
+  const urgency = element("urgent").checked ? "&urgent=true" : ""
   const path = `${teamPath()}/rule-sets/${element("rule-set").value}/traces`
   say(`Uploading ${file.name}…`)
   element("send").disabled = true
   try {
     const type = sampling ? "text/plain" : "text/csv"
-    await send("POST", `${path}?name=${encodeURIComponent(file.name)}${sampling}`, file, type)
+    await send("POST", `${path}?name=${encodeURIComponent(file.name)}${sampling}${urgency}`, file, type)
   } finally {
     element("send").disabled = false
   }
+  element("urgent").checked = false
   say(`Uploaded ${file.name}.`)
   await turnTo([""])
 }
