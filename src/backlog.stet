@@ -32,6 +32,7 @@ pub fn leave(edit state: State, key: (Text, Text)) {
 }
 
 fn place(edit state: State, team: Str, id: Str, at: Place) {
+  if not state.is_waiting((team, id)) { panic("only a waiting trace is given a place") }
   state.places.put((team, id), Private(team, at))
 }
 
