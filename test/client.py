@@ -62,8 +62,8 @@ class Team:
             time.sleep(0.02)
         return report
 
-    def hold_workers(self):
-        """Returns two traces that keep the team's later ones queued, until they're deleted or checked."""
+    def hold_workers(self, count=2):
+        """Returns long traces that keep the team's later ones queued, until they're deleted or checked."""
         outputs = [f"o{i}" for i in range(18)]
         lines = [f"r{i}" for i in range(80)]
         rules = self.save_rules([{"signal": line, "active": "high", "min_hold": 1, "after": lines[:i],
@@ -71,7 +71,7 @@ class Team:
                                  for i, line in enumerate(lines)])
         file = f"cycle,{','.join(lines + outputs)}\n".encode()
         file += b"".join(b"%d%s\n" % (cycle, b",1" * 98) for cycle in range(500_000))
-        return [self.upload(rules, file, len(file)) for _ in range(2)]
+        return [self.upload(rules, file, len(file)) for _ in range(count)]
 
     def delete(self, traces):
         for trace in traces:

@@ -46,13 +46,15 @@ def pile_up_traces(team):
 
 
 def pile_up_failed_checks(team):
-    """These traces lose their files while they're queued, and are then tried again and again."""
+    """These traces lose their files while they're queued, and are then tried again and again. So
+    each keeps a place in its team's backlog too."""
     rules = team.save_rules(SMALL_RULES)
     ahead = team.hold_workers()
     others = stored_files("pile_up_failed_checks")
 
-    def upload(_):
-        return send(team.token, "POST", f"{rules}/traces", SMALL_TRACE).status
+    def upload(number):
+        urgent = ["false", "true"][number % 2]
+        return send(team.token, "POST", f"{rules}/traces?urgent={urgent}", SMALL_TRACE).status
 
     with ThreadPoolExecutor(4) as senders:
         statuses = set(senders.map(upload, range(2_000)))
