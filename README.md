@@ -56,6 +56,22 @@ If a check fails on the server, as when the trace's stored file is damaged or mi
 `waiting` and is tried again. Until it's checked, it has a `problem` that says so, in its report, in
 the list of traces and on the page. The server's log has the cause.
 
+## Urgent traces
+
+To skip your own team's backlog, add `urgent=true` to an upload, of CSV or a dump. On the page, tick
+"Urgent".
+
+```sh
+api -X POST -T debug.csv "$RULES/traces?name=debug.csv&urgent=true"
+```
+
+The reply, the list and the report then have `"urgent": true`, and the findings are the same. With
+`urgent=false` or no `urgent`, the trace is ordinary, and has no such field. Any other value gets 400.
+
+A team's urgent traces begin first, and then its ordinary ones, each in the order that they were
+accepted. Traces that are due another try, after a failed check, come last. No check is stopped, so
+an urgent trace still waits for one of the team's two workers. It gains nothing over other teams.
+
 ## VCD dumps
 
 An upload that names a `clock` is a VCD dump (IEEE 1364), and may also have a `scope`. On the page,
@@ -125,7 +141,7 @@ take `limit`, and `from`, which is the `next` of the page before. A write that r
 | `POST`, `GET /teams/:team/keys`, `DELETE …/keys/:id` | Members | A new key takes `label` and `password` |
 | `POST /teams/:team/rule-sets`, `DELETE …/rule-sets/:id` | Members | A loop gets 400 `order_loop` |
 | `GET /teams/:team/rule-sets`, `…/rule-sets/:id` | Members, keys | |
-| `POST /teams/:team/rule-sets/:id/traces?name=` | Members, keys | The body is the file. A dump also takes `clock` and `scope` |
+| `POST /teams/:team/rule-sets/:id/traces?name=` | Members, keys | The body is the file, which may be `urgent`. A dump also takes `clock` and `scope` |
 | `GET /teams/:team/traces`, `…/traces/:id` | Members, keys | Verdicts, newest first, or one report |
 | `GET …/traces/:id/violations.csv`, `…/traces/:id/file` | Members, keys | The spreadsheet, or the trace |
 | `DELETE /teams/:team/traces/:id` | Members | |
@@ -162,8 +178,9 @@ Proved of a dump, from its value changes once they've been read as times, signal
 
 Those stop at the edges of a check, and say nothing of one that panics or never ends. These are
 only tested:
-- Fetching the trace's own rule set and file, passing the file's bytes to the reader, and saving the
-  findings under that trace. A file that's damaged on the disk gets no verdict.
+- Fetching the trace's own rule set and file, whether or not it's urgent, passing the file's bytes to
+  the reader, and saving the findings under that trace. A file that's damaged on the disk gets no
+  verdict.
 - Reading a dump's text: its header, names, times and values, and refusing one that's malformed.
   Turning a violation's time into text, by the timescale.
 - Reading a rule set from JSON, and writing a report as JSON or as a spreadsheet.
@@ -175,7 +192,7 @@ Also proved:
   have, lists nothing twice, orders only its own lines, keeps each grace below its line's `min_hold`
   and has no loop. One that's refused for a loop has one.
 - A team's rule sets, traces and reports can be opened only for one of its members or keys, or for
-  the job that checks its trace. The check of access gives an outsider the same 404 whatever is
+  a job that checks its traces. The check of access gives an outsider the same 404 whatever is
   stored, passes only an owner for managing members, and passes a key only for reading and
   uploading. That trusts sign-in. That each route asks for the right permission is only tested.
 - No route or job edits a saved rule set, trace or report, makes one private to another team than
@@ -184,10 +201,14 @@ Also proved:
 
 Checked on every change to the data, and not proved: only a team's members change its rule sets and
 traces, apart from its keys' uploads. People join only by invitation, a team keeps an owner, a rule
-set outlasts its traces, and the quotas on teams, members, rule sets and traces hold.
+set outlasts its traces, and the quotas on teams, members, rule sets and traces hold. No other trace
+of a team's begins a check while one that's in line as urgent still waits for its first.
 
 Also only tested:
 - An accepted trace gets its report, through crashes, power losses and a failing disk.
+- An urgent upload is put in line as urgent. Traces of one kind begin in the order that they were
+  accepted, also after a restart, and one that's waiting for another try holds up no other.
+  src/backlog.tests compares that with a plain list, and test/urgent.py runs the built server.
 - A trace gets its `problem` when a check fails, and not for being queued or for a restart.
   test/damaged.py tries that on the built server.
 - One team's flood, of short checks or long ones, doesn't stall another team's trace. Nor do
@@ -200,10 +221,10 @@ Also only tested:
 - A dump of 1 GiB, with 41 million cycles, gets its verdict in little memory, which
   test/largest_dump.py tries. slow/costliest_dumps.py, which is run by hand, tries such dumps against
   the largest rule sets. The slowest took under five minutes, and a check may take thirty.
-- The page logs in, uploads, follows a check, says when one has failed, reaches every trace, shows
-  its report with any times, and downloads the spreadsheet. After a lost or late reply, its lists
-  come right by themselves. test/page.sh runs its script against the built server, in a small
-  stand-in for a browser. That needs Node.js 20 or later as the command `nodejs`, and is skipped
-  without it.
+- The page logs in, uploads, marks urgent traces, follows a check, says when one has failed, reaches
+  every trace, shows its report with any times, and downloads the spreadsheet. After a lost or late
+  reply, its lists come right by themselves. test/page.sh runs its script against the built server,
+  in a small stand-in for a browser. That needs Node.js 20 or later as the command `nodejs`, and is
+  skipped without it.
 
 Not tested: how the page looks, or anything else that takes a real browser.
