@@ -160,24 +160,28 @@ Proved, from any saved rule set and the bytes of any CSV file:
 - A report shows each rule beside its own first violation. The rule fails at that cycle, and at no
   earlier one.
 - A rule is shown as held, and a trace as clean, exactly when there's no cycle at which it fails.
-- Each reset pulse passes the hold rule if it lasts for the minimum or more. If it's shorter, even by
-  one cycle, it fails where it ends.
-- An output that goes quiet within its grace passes, and one that takes longer fails at the first
-  cycle past it. One that isn't quiet in the last cycle of a long enough reset always fails.
+- A reset that's held for its minimum or more, and then released, passes the hold rule. One that ends
+  sooner, even by one cycle, fails where it ends. A line that goes from asserted to unknown to
+  released fails as it's released, however long it was held.
+- An output that goes quiet within its grace, and stays quiet, passes. One that takes longer fails at
+  the first cycle past the grace. After start-up, cycles in which the line is unknown just before
+  a reset count toward that grace.
+- An output that isn't quiet in the last cycle of a long enough reset always fails.
 - None of a line's rules fails in its start-up, or as it comes out of that released, unless the trace
   ends there. A line that's never known fails `hold` and `deassert`.
 - The rows that are picked for the spreadsheet are just the violations, earliest first.
 
-Proved of a dump, from its value changes once they've been read as times, signals and levels:
+Proved of a dump, once its text has been read as a list of value changes:
 - Its cycles are just the times at which the clock goes from 0 to 1, and each sees its signals as
   they were just before. Swapping two signals' changes within a time alters neither.
 - Each rule gets the earliest cycle at which it fails, or none if it never does. So a dump has the
   violations of any CSV trace of its sampled levels.
 - Each violation has the time of its own cycle's edge, and a rule that held has none.
-- The changes get findings exactly when the clock rises, and is never unknown between two cycles.
+- It gets findings if its clock rises at least once and is never unknown between two cycles.
+  Otherwise it's refused.
 
-Those stop at the edges of a check, and say nothing of one that panics or never ends. These are
-only tested:
+Those proofs cover the check itself, and don't show that it finishes without a panic. The steps
+around it are only tested:
 - Fetching the trace's own rule set and file, whether or not it's urgent, passing the file's bytes to
   the reader, and saving the findings under that trace. A file that's damaged on the disk gets no
   verdict.
@@ -191,18 +195,23 @@ Also proved:
 - A rule set is accepted exactly when it's within the limits, has only names that a header could
   have, lists nothing twice, orders only its own lines, keeps each grace below its line's `min_hold`
   and has no loop. One that's refused for a loop has one.
-- A team's rule sets, traces and reports can be opened only for one of its members or keys, or for
-  a job that checks its traces. The check of access gives an outsider the same 404 whatever is
-  stored, passes only an owner for managing members, and passes a key only for reading and
-  uploading. That trusts sign-in. That each route asks for the right permission is only tested.
-- No route or job edits a saved rule set, trace or report, makes one private to another team than
-  the one it's filed under, or leaves a report without its trace. A failed check is on record only
-  while its trace waits, and isn't forgotten before the wait ends. That trusts Stet's store.
+- The server opens a team's rule sets, traces and reports only for one of its members or keys, or to
+  check one of its traces.
+- The check of access lets only an owner manage members, and lets a key only read and upload. It
+  gives an outsider the same 404 whatever is stored. That each route asks it for the right
+  permission is only tested.
+- A saved rule set, trace or report is never edited, and belongs to the team that it's saved under.
+  A report is never left without its trace.
+- Once a failed check has been recorded, the record stays until its trace is checked or deleted, and
+  no longer.
+
+Those take Stet's sign-in and its store on trust.
 
 Checked on every change to the data, and not proved: only a team's members change its rule sets and
 traces, apart from its keys' uploads. People join only by invitation, a team keeps an owner, a rule
-set outlasts its traces, and the quotas on teams, members, rule sets and traces hold. No other trace
-of a team's begins a check while one that's in line as urgent still waits for its first.
+set outlasts its traces, and the quotas on teams, members, rule sets and traces hold. While a trace
+that's in line as urgent waits for its first check, none of its team's ordinary traces or retries
+begins.
 
 Also only tested:
 - An accepted trace gets its report, through crashes, power losses and a failing disk.
