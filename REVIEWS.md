@@ -58,3 +58,64 @@ An urgent trace can still wait for minutes:
    CSV traces, a small urgent one waited 341 s. It takes thousands of rules on few signals.
 8. **Five flooding teams fill the workers,** and one person may found them all. Another team's small
    urgent trace then waited 28 s, for a check to end. With four flooding, it waited 0.03 s.
+
+## 2027-01-07, a second review, at bf867a9
+
+Three small bugs, all on the page and all on a poor network. None was seen in the server.
+
+### Tried
+What the first review left out, on the built server. The page again ran only in the tests' stand-in.
+- Upgrades from three earlier builds, each with 3,500 traces that were checked, waiting or failing,
+  and eight kills as the new build started. Old reports, spreadsheets and files were unchanged, and
+  every waiting trace got its report.
+- Writes, syncs, reads and opens that fail, as on a full or failing disk. The errors were injected, so
+  no real disk was filled. After 90 s of them while six teams uploaded and two deleted, all 2,960
+  traces that they kept had the right `hold` cycle, and none was there twice.
+- 600 slow uploads at once, one that took two minutes, and 6,700 deletions just before an upload.
+- A member who is removed during an upload, and then tries their key, invitation and repeats.
+  Look-alike accounts, and one team's `from` in another's lists.
+- Odd file names and ranges in downloads, formulas in spreadsheets, and 5,000 violations with long
+  names. Dumps written by hand in the style of Icarus, GHDL and fst2vcd, and one with 3 million signals.
+- The page with replies out of order, an outage, an ended session and a change of team mid-upload.
+
+### Bugs
+For 1 and 2, the server answers at once and its reply arrives late. `tab.beforeRequest` only delays
+the request, so wrap Node's `fetch` to hold a reply back.
+
+1. **A late reply shows another trace's report, which can be `clean` for a violated run.**
+   - Input: upload a clean `run.csv`, and then a violated `run.csv`. Press Report on the clean one,
+     and hold its reply. Press Report on the violated one, and then let the first reply through.
+   - Right answer: "run.csv: violated" stays, since that's the report that was asked for last.
+   - What it did: the report changed to "run.csv: clean", and "Download violations" gave a sheet with
+     no rows. Nothing in the report tells the two apart, and a script's traces often share one name.
+2. **A late list takes an uploaded trace off the page.**
+   - Input: log in to a team with no traces, and hold the reply to the list of traces. Upload a trace,
+     wait for its verdict, and then let the first reply through.
+   - Right answer: the trace stays listed, or comes back. README.md says "After a lost or late reply,
+     its lists come right by themselves."
+   - What it did: the list went back to empty, under "Uploaded run.csv.", and the page never asked again.
+3. **The message that an upload has failed clears itself.**
+   - Input: log in while a long trace is waiting. Go offline, press Upload, let one refresh fail, and
+     go online for the next.
+   - Right answer: the page goes on saying that the upload failed, since the trace wasn't saved and
+     isn't sent again.
+   - What it did: the next refresh blanked "Failed to fetch", leaving no message and no trace. When a
+     later upload was lost, with no refresh failing, its message was blanked by the next refresh too.
+     Those come every two seconds, so someone who looks away from a long upload never sees it.
+
+### For the owner to decide
+These go on from the first review's eight, with the same `rst`.
+
+9. **An old report stays open after a new upload.** Open a clean `run.csv`, and then upload a violated
+   one. The page shows "Uploaded run.csv." and "run.csv: clean", and only the list below has the new
+   verdict. That takes no network fault. Should an upload close the report?
+10. **A bus that's quiet when high means the opposite in CSV.** Take a four-bit `cs_n`. In a dump,
+    `b1111` passes and `b0001` fails. In CSV, `f` and `1111` fail, and `1`, which is `b0001` in hex, is
+    `clean`. README.md gives both rules, but also says that one rule set serves dumps and CSV.
+11. **A dump that's cut within a code can be `clean`.** With `!` as the clock and `!a` as another
+    signal, one that ended `#20 0! #22 1!a` failed `deassert`. Without its last `a` and line ending, it
+    gained an edge and was `clean`. Should a last line with no ending be refused, or warned of?
+12. **Retries of two damaged long traces keep both of a team's workers busy.** With a byte changed near
+    the end of each stored file, their checks ran for 41 s before failing, and began again. Three small
+    urgent traces in a row then waited about 40 s each. The ticket says that a trace that's waiting
+    for another try holds up no other, but also that no check is stopped. Should a retry give way?
