@@ -1,8 +1,7 @@
 # Notes
 
 ## Open questions
-- Should a failed trace's next try wait for all of its team's first checks? The ticket says that it
-  holds up no other, so it does, even if it's urgent.
+None.
 
 ## Rules that must always hold
 1. The violation that I'm shown for a rule is the earliest: the rule fails at that cycle, and at no
@@ -25,6 +24,7 @@
 14. None of my team's ordinary traces begins its first check while an urgent one of ours is still
     waiting for its first.
 15. A trace gets the same findings whether or not it's urgent.
+16. A failed trace's next try waits for its team's first checks, even if it's urgent.
 
 ## Other rules
 - A trace is a VCD dump if its upload names a clock, and otherwise CSV, whatever it's called. The
