@@ -22,11 +22,13 @@ data Setup {
   scope: Text? = "tb",
   prefix: Text = "",  // of the rule set's names
   min_hold: HoldCycles = 2,
+  has_output: Bool = true,
   level: Bit = :low,
 }
 
 fn Setup.read(self, dump: [u8], piece_size: Size) -> Findings {
-  quiet = [Output { signal: "{@prefix}tx", level: @level }]
+  output = Output { signal: "{@prefix}tx", level: @level }
+  quiet: List<Output> = if @has_output { [output] } else { [] }
   reset = Reset { signal: "{@prefix}rst", active: :high, min_hold: @min_hold, quiet }
   var reader = Reader(rules_of(RuleSet.of([reset])), @clock, @scope)
   for piece in dump.chunks(piece_size) { reader = reader.after(piece) }
@@ -37,7 +39,7 @@ fn Setup.outcome(self, dump: [u8], piece_size: Size) -> Text {
   findings = @read(dump, piece_size) catch Unreadable(why) { return why.message() }
   times = findings.times else panic("a dump has times")
   var failures = List<Text>()
-  for at, kind in ["hold", "deassert", "quiet"] {
+  for at, kind in ["hold", "deassert", "quiet"].first_items(times.size) {
     expect (times[at] is none) == (findings.first_violations[at] is none)
     if findings.first_violations[at] is some(cycle) {
       failures.push("{kind} at {cycle}, {times[at] else ""}")
@@ -133,6 +135,39 @@ test "$dumpoff makes every signal unknown, whatever it lists" {
   expect outcome(off + "\n#40 $dumpon 0! 0\" b0 # $end\n#45 1!")
     .starts_with("the clock tb.clk is unknown at 30 ns")
   expect outcome(changed("#10 0!", `#10 $dumpoff $end $dumpon 0! 1" $end`)) == "quiet at 1, 15 ns"
+}
+
+// This has a proper reset, and ends on its third edge.
+const three_cycles = """
+  $timescale 1 ns $end
+  $var wire 1 ! clk $end
+  $var wire 1 # rst $end
+  $enddefinitions $end
+  #0 0! 1#
+  #5 1!
+  #10 0!
+  #15 1!
+  #20 0! 0#
+  #25 1!
+  """
+
+fn ending_with(end: Str) -> Text {
+  dump = "{three_cycles} {end.replace("OFF", "$dumpoff x! x# $end")}"
+  outcome(dump, Setup { scope: none, has_output: false })
+}
+
+test ending_with {
+  "#30 0! 1# #35 1! OFF"                    => "deassert at 3, 35 ns"
+  "OFF"                                     => "clean from 0 to 2"
+  "#30 0! 1# #35 OFF"                       => "clean from 0 to 2"
+  "#30 0! 1# #35 1! 0! OFF"                 => "clean from 0 to 2"
+  "#30 0! 1# #35 $dumpoff 1! x# $end"       => "clean from 0 to 2"
+  "OFF $dumpon 1! 0# $end #30 0! 1# #35 1!" => "deassert at 3, 35 ns"
+}
+
+test "a $dumpoff on an edge leaves the clock unknown from that time" {
+  expect ending_with("OFF #30 $dumpon 0! 0# $end #35 1!")
+    == "the clock clk is unknown at 25 ns, between two cycles, so cycles could be missing"
 }
 
 test "comments, checkpoints and other signals' values are passed over" {
