@@ -170,6 +170,36 @@ test "a $dumpoff on an edge leaves the clock unknown from that time" {
     == "the clock clk is unknown at 25 ns, between two cycles, so cycles could be missing"
 }
 
+table Digit | written: Str {
+  zero      | "0"
+  one       | "1"
+  unknown   | "x"
+}
+
+data Values { clk: Digit, rst: Digit }
+
+fn Values.words(self) -> Text { "{@clk.written}! {@rst.written}#" }
+
+// A pause is a $dumpoff that lists these values, and a $dumpon that gives the true ones back.
+data Instant { values: Values, pauses: List<Values> }
+
+test "a $dumpoff changes no finding, whatever it lists, if no time passes while it lasts" (
+  instants: List<Instant>,
+  listed_last: Values,
+) {
+  var plain = "", paused = ""
+  for at, instant in instants {
+    line = "#{30 + at} {instant.values.words()}\n"
+    plain.add(line)
+    paused.add(line)
+    for listed in instant.pauses {
+      paused.add("$dumpoff {listed.words()} $end $dumpon {instant.values.words()} $end\n")
+    }
+  }
+
+  expect ending_with("{paused} $dumpoff {listed_last.words()} $end") == ending_with(plain)
+}
+
 test "comments, checkpoints and other signals' values are passed over" {
   others = changed("$upscope", "$var string 0 #1 state $end $var wire 0 $end none $end $upscope")
   extra = `$comment #1 b1 # $end sIDLE #1 b $end $dumpall 0! 1" $comment $end b0 # $end`

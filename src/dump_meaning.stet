@@ -95,6 +95,27 @@ pub proof fn a_dump_is_judged_as_its_csv_is(
   claim from_dump.findings.first_violations == from_csv.first_violations
 }
 
+// A $dumpoff loses no edge that's written before it, whatever follows, and makes none of its own.
+pub proof fn a_dump_off_keeps_every_cycle(
+  before: [Change],
+  time: Time,
+  after: [Change],
+  signals: [Text],
+  wires: [Size],
+) {
+  spec stopped = before + [Change { time, wire: none, level: :other }]
+
+  require every change in before { change.time <= time }
+  require every change in after { change.time >= time }
+
+  claim edges_of(before).is_prefix_of(edges_of(stopped + after))
+  claim edges_of(stopped) == edges_of(before)
+  claim is_well_clocked(stopped) == is_well_clocked(before)
+  claim every rule: Rule {
+    samples_from(stopped, signals, wires, rule) == samples_from(before, signals, wires, rule)
+  }
+}
+
 // Two wires' changes can swap places, and the dump has the same cycles and samples.
 pub proof fn the_order_of_changes_does_not_matter(
   before: [Change],
