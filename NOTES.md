@@ -25,6 +25,7 @@ None.
     waiting for its first.
 15. A trace gets the same findings whether or not it's urgent.
 16. A failed trace's next try waits for its team's first checks, even if it's urgent.
+17. A clock edge that's written before a `$dumpoff` is checked, even if they share a time.
 
 ## Other rules
 - A trace is a VCD dump if its upload names a clock, and otherwise CSV, whatever it's called. The

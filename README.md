@@ -87,10 +87,12 @@ names are looked up as full names, with any `scope` and a dot before them. So on
 any testbench, and CSV too. Other signals are ignored.
 
 - Each time at which the clock goes from 0 to 1 is a cycle, numbered from 0. From `x` to 1 isn't one.
+- So is a time at which the clock has gone from 0 to 1 when a `$dumpoff` begins. The values that a
+  `$dumpoff` lists make no edge, and no time is two cycles.
 - A cycle sees each signal as it was just before that time, as a flip-flop does. A change at the
   edge's own time is seen by the next cycle.
-- A signal is `x` until it's given a value, and again after `$dumpoff`. Only its last value at each
-  time counts. Values before the first time belong to time 0.
+- A signal is `x` until it's given a value, and again after `$dumpoff`. Apart from such an edge, only
+  its last value at each time counts. Values before the first time belong to time 0.
 - A value is low if all of its bits are 0, and high if all of its declared bits are 1, so `b1` on a
   bus is neither. `z`, and VHDL's `U`, `W`, `L`, `H` and `-`, count as `x`, in either case.
 
@@ -174,6 +176,8 @@ Proved, from any saved rule set and the bytes of any CSV file:
 Proved of a dump, once its text has been read as a list of value changes:
 - Its cycles are just the times at which the clock goes from 0 to 1, and each sees its signals as
   they were just before. Swapping two signals' changes within a time alters neither.
+- A `$dumpoff` loses no cycle that's written before it, even at its own time. Ending a dump with one
+  adds no cycle, and alters nothing that a cycle sees.
 - Each rule gets the earliest cycle at which it fails, or none if it never does. So a dump has the
   violations of any CSV trace of its sampled levels.
 - Each violation has the time of its own cycle's edge, and a rule that held has none.
@@ -186,7 +190,8 @@ around it are only tested:
   the reader, and saving the findings under that trace. A file that's damaged on the disk gets no
   verdict.
 - Reading a dump's text: its header, names, times and values, and refusing one that's malformed.
-  Turning a violation's time into text, by the timescale.
+  Passing over the values that a `$dumpoff` lists. Turning a violation's time into text, by the
+  timescale.
 - Reading a rule set from JSON, and writing a report as JSON or as a spreadsheet.
 - Dropping the spaces around a header's quoted cells.
 - The sentence that describes each rule, and the one that says why a file is unreadable.

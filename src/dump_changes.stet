@@ -79,7 +79,9 @@ pub fn Changes.add(edit self, word: [u8]) {
 
 fn Changes.change(edit self, code: [u8], value: Value) {
   if @definitions.watched.get(code) is some(signal) {
-    @sampler.set(signal.wire, level_of(value, signal))
+    // A value that a $dumpoff lists has to be well formed, but the signal stays unknown.
+    level = level_of(value, signal)
+    if @section is not some(:dump_off) { @sampler.set(signal.wire, level) }
   } else if not @definitions.codes.may_have(code) {
     fail Problem.undeclared_code
   }
@@ -96,10 +98,11 @@ fn Changes.add_keyword(edit self, keyword: [u8]) {
   match keyword {
     "$comment" => @is_in_comment = true
     "$dumpvars" | "$dumpall" | "$dumpon" if @section is none => @section = Section.values
-    "$dumpoff" if @section is none => @section = Section.dump_off
-    "$end" if @section is not none => if @section.take() is some(:dump_off) {
+    "$dumpoff" if @section is none => {
+      @section = Section.dump_off
       @sampler.forget_all()
     }
+    "$end" if @section is not none => @section = none
     else => fail Problem.not_a_change
   }
 }

@@ -216,6 +216,7 @@ test with_line_12 {
   "#20 0%"               => "line 12 has a value for a code that wasn't declared"
   "#20 b00000 #"         => "on line 12, the value of tb.tx has no bits, or too many"
   "#20 b #"              => "on line 12, the value of tb.tx has no bits, or too many"
+  "$dumpoff r0 # $end"   => "on line 12, tb.tx isn't made of bits"
   "#20 r0 #"             => "on line 12, tb.tx isn't made of bits"
 }
 

@@ -5,6 +5,8 @@ import ./rule { Level, Rule, Sample, is_first_violation, second_of }
 import ./timed_checker { Time, TimedFindings, wire_of }
 import ./trace_format { are_findings_on, samples_in }
 
+part proofs/dump_meaning
+
 // A change with no wire is to all of them, as by $dumpoff. Wire 0 is the clock.
 pub data Change { time: Time, wire: Size?, level: Level }
 
@@ -15,8 +17,17 @@ pub spec fn level_at(changes: [Change], wire: Int, time: Int) -> Level {
   level_at(changes[..changes.size - 1], wire, time)
 }
 
+// Whether the clock is high as some $dumpoff at this time begins.
+pub spec fn is_high_at_dump_off(changes: [Change], time: Int) -> Bool {
+  last = changes.last() else return false
+  earlier = changes[..changes.size - 1]
+  (last.wire is none and last.time == time and level_at(earlier, 0, time) is :high)
+    or is_high_at_dump_off(earlier, time)
+}
+
 pub spec fn rises_at(changes: [Change], time: Int) -> Bool {
-  level_at(changes, 0, time - 1) is :low and level_at(changes, 0, time) is :high
+  level_at(changes, 0, time - 1) is :low
+    and (level_at(changes, 0, time) is :high or is_high_at_dump_off(changes, time))
 }
 
 pub spec fn edges_before(changes: [Change], end: Int) -> [Int] {
@@ -114,6 +125,13 @@ pub proof fn a_dump_off_keeps_every_cycle(
   claim every rule: Rule {
     samples_from(stopped, signals, wires, rule) == samples_from(before, signals, wires, rule)
   }
+
+  later_changes_leave_the_past(before, [Change { time, wire: none, level: :other }], time)
+  later_changes_leave_the_past(stopped, after, time)
+  no_edge_comes_later(before, time, 1 << 63)
+  no_edge_comes_later(stopped, time, 1 << 63)
+  same_rises_give_same_edges(before, stopped, 1 << 63)
+  edges_are_kept(before, stopped + after, time, 1 << 63)
 }
 
 // Two wires' changes can swap places, and the dump has the same cycles and samples.
@@ -137,19 +155,5 @@ pub proof fn the_order_of_changes_does_not_matter(
   }
 
   a_swap_keeps_levels(before, one, other, after)
-}
-
-spec fn have_same_levels(a: [Change], b: [Change], end: Int) -> Bool {
-  every wire: Size {
-    every time in -1..end { level_at(a, wire, time) == level_at(b, wire, time) }
-  }
-}
-
-proof fn a_swap_keeps_levels(before: [Change], one: Change, other: Change, after: [Change]) {
-  require one.wire is not none and other.wire is not none and one.wire != other.wire
-  claim have_same_levels(before + [one, other] + after, before + [other, one] + after, 1 << 63)
-
-  if after.size > 0 {
-    a_swap_keeps_levels(before, one, other, after[..after.size - 1])
-  }
+  same_rises_give_same_edges(written, swapped, 1 << 63)
 }

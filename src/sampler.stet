@@ -1,7 +1,7 @@
 // Turns a dump's value changes into cycles, as flip-flops on its clock would, and checks them.
 import ./dump_meaning {
-  Change, are_findings_from, edges_before, edges_of, is_clock_known, is_well_clocked, level_at,
-  samples_from,
+  Change, are_findings_from, edges_before, edges_of, is_clock_known, is_high_at_dump_off,
+  is_well_clocked, level_at, samples_from,
 }
 import ./rule { Level, Rule }
 import ./timed_checker { Time, TimedChecker, TimedFindings }
@@ -49,12 +49,14 @@ pub type Sampler {
   pub readonly changes: ProofOnly<List<Change>> = proof_only([]),
   pub readonly now: Time = 0,
   past: Past,
-  pending: Map<Size, Level> = Map(),  // the last value of each wire that has been given one now
-  driven: Set<Size> = Set(),          // the wires that may be known, to keep `forget_all` quick
+  pending: Map<Size, Level> = Map(),   // the last value of each wire that has been given one now
+  driven: Set<Size> = Set(),           // the wires that may be known, to keep `forget_all` quick
+  was_high_at_dump_off: Bool = false,  // the clock, as one began now
 }
   claim every change in @changes { change.time <= @now }
   claim @past.has_sampled(@changes, @now)
   claim is_pending(@pending, @past.checker.levels, @changes, @now)
+  claim @was_high_at_dump_off == is_high_at_dump_off(@changes, @now)
   claim every wire: Size {
     @driven.has(wire) or level_at(@changes, wire, @now) is :other
   }
@@ -82,13 +84,17 @@ pub fn Sampler.set(edit self, wire: Size, level: Level) {
   @changes = proof_only(@changes + [Change { time: @now, wire, level }])
 }
 
-// Makes every wire unknown.
+// Makes every wire unknown, but keeps an edge that the clock has just made.
 pub fn Sampler.forget_all(edit self) {
   claim @changes == old @changes + [Change { time: @now, wire: none, level: :other }]
   claim @now == old @now and @setup() == (old self).setup()
 
   spec change = Change { time: @now, wire: none, level: :other }
   proof a_change_leaves_the_past(@past, @changes, change)
+  if (@pending.get(clock) else @past.checker.levels[clock]) is :high {
+    @was_high_at_dump_off = true
+  }
+
   for wire in @driven {
     invariant every each: Size {
       @pending.get(each)
@@ -108,9 +114,10 @@ pub fn Sampler.advance(edit self, time: Time) {
   claim if succeeds { @now == time } else { not is_well_clocked(@changes) }
 
   if time == @now { return }
-  @past.add(@now, @pending, @changes)
+  @past.add(@now, @pending, @was_high_at_dump_off, @changes)
   proof nothing_happens_later(@past, @changes, @now, time)
   @pending.clear()
+  @was_high_at_dump_off = false
   @now = time
 }
 
@@ -122,7 +129,7 @@ pub fn Sampler.finish(take self) -> TimedFindings {
     are_findings_from(changes, setup.1, setup.2, setup.0, result)
   }
 
-  @past.add(@now, @pending, @changes)
+  @past.add(@now, @pending, @was_high_at_dump_off, @changes)
   proof nothing_happens_later(@past, changes, @now, 1 << 63)
   prove every rule in setup.0 {
     @past.checker.samples_for(rule) == samples_from(changes, setup.1, setup.2, rule)
@@ -132,20 +139,28 @@ pub fn Sampler.finish(take self) -> TimedFindings {
 }
 
 // Adds the time `now`. Its cycle comes before any of its changes, so their order can't matter.
-fn Past.add(edit self, now: Time, pending: Map<Size, Level>, changes: ProofOnly<List<Change>>) {
+fn Past.add(
+  edit self,
+  now: Time,
+  pending: Map<Size, Level>,
+  was_high_at_dump_off: Bool,
+  changes: ProofOnly<List<Change>>,
+) {
   proved require @has_sampled(changes, now) and is_pending(pending, @checker.levels, changes, now)
+  proved require was_high_at_dump_off == is_high_at_dump_off(changes, now)
   claim @checker.has_setup_of(old @checker)
   claim if succeeds { @has_sampled(changes, now + 1) }
   claim if fails { identical(self, old self) and not is_well_clocked(changes) }
 
   proof edges_only_grow(changes, now + 1, 1 << 63)
-  match pending.get(clock) {
-    some(:high) if @checker.levels[clock] is :low => {
-      if @clock_lost_at is some(time) { fail ClockFault.unknown_between_cycles(time) }
-      @checker.add_cycle(now)
-    }
-    some(:other) if @checker.has_cycles() and @clock_lost_at is none => @clock_lost_at = now
-    else => {}
+  last_level = pending.get(clock)
+  if @checker.levels[clock] is :low and (last_level is some(:high) or was_high_at_dump_off) {
+    if @clock_lost_at is some(time) { fail ClockFault.unknown_between_cycles(time) }
+    @checker.add_cycle(now)
+  }
+
+  if last_level is some(:other) and @checker.has_cycles() and @clock_lost_at is none {
+    @clock_lost_at = now
   }
 
   spec before = @checker

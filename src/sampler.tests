@@ -36,7 +36,13 @@ test "a change at an edge's own time is seen by the next cycle, whichever is wri
   expect sampled(in_reset + edge + [:wait, fall, :wait, rise]).times[2] == 30
 }
 
-test "only the clock's last value at a time counts" {
+test "a time is one cycle if a $dumpoff finds that the clock has risen, whatever follows" {
+  rest: List<Step> = each([], [:dump_off], [fall], [rise], [fall, rise, :dump_off])
+  found = sampled(in_reset + [rise, :wait, fall, :wait, rise, :dump_off] + rest)
+  expect found.findings.last_cycle == 1 and found.times == [none, 30, none]
+}
+
+test "otherwise, only the clock's last value at a time counts" {
   glitch: List<Step> = each([rise, fall], [:set(:clk, :other), fall], [:dump_off, fall])
   found = sampled(in_reset + [rise, :wait, fall, :wait] + glitch + [:wait, rise, fall, rise])
   expect found.findings.last_cycle == 1 and found.times[1] == 40
@@ -66,6 +72,23 @@ fn levels_by_time(steps: [Step]) -> List<[Level; 3]> {
   rows + [row]
 }
 
+// The rows in whose time a $dumpoff finds the clock high.
+fn stopped_high(steps: [Step]) -> Set<Int> {
+  var found = Set<Int>(), at = 0, clk = Level.other
+  for step in steps {
+    match step {
+      :wait => at += 1
+      :set(wire, level) => if wire is :clk { clk = level }
+      :dump_off => {
+        if clk is :high { found.add(at) }
+        clk = :other
+      }
+    }
+  }
+
+  found
+}
+
 table cell_for(level: Level) -> Str {
   :low   => "0"
   :high  => "1"
@@ -86,10 +109,10 @@ test "changes get the findings of a CSV trace of their sampled levels, at their 
     for _ in 0..ticks { steps.extend([:wait, fall, :wait, rise]) }
   }
 
-  rows = levels_by_time(steps)
+  (rows, stopped) = (levels_by_time(steps), stopped_high(steps))
   edges = List
     .filled_by(rows.size, at => at)
-    .filter(at => at > 0 and rows[at - 1][0] is :low and rows[at][0] is :high)
+    .filter(at => at > 0 and rows[at - 1][0] is :low and (rows[at][0] is :high or stopped.has(at)))
   if edges.is_empty() {
     expect sampled(steps) fails :never_rises
   } else if rows[edges[0]..edges[edges.size - 1]].any(row => row[0] is :other) {
