@@ -129,7 +129,6 @@ pub proof fn a_dump_off_keeps_every_cycle(
   later_changes_leave_the_past(before, [Change { time, wire: none, level: :other }], time)
   later_changes_leave_the_past(stopped, after, time)
   no_edge_comes_later(before, time, 1 << 63)
-  no_edge_comes_later(stopped, time, 1 << 63)
   same_rises_give_same_edges(before, stopped, 1 << 63)
   edges_are_kept(before, stopped + after, time, 1 << 63)
 }
@@ -155,5 +154,4 @@ pub proof fn the_order_of_changes_does_not_matter(
   }
 
   a_swap_keeps_levels(before, one, other, after)
-  same_rises_give_same_edges(written, swapped, 1 << 63)
 }

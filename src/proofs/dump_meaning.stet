@@ -50,9 +50,5 @@ proof fn edges_are_kept(a: [Change], b: [Change], now: Time, end: Int) {
   claim edges_before(a, end).is_prefix_of(edges_before(b, end))
   claim edges_before(a, end) == edges_before(a, now + 1)
 
-  if end > now + 1 {
-    edges_are_kept(a, b, now, end - 1)
-  } else {
-    same_rises_give_same_edges(a, b, now)
-  }
+  if end > now + 1 { edges_are_kept(a, b, now, end - 1) }
 }
