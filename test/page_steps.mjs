@@ -1,13 +1,11 @@
 // What a member does on the upload page. page.sh runs this.
 import assert from "node:assert/strict"
-import { spawn } from "node:child_process"
-import { once } from "node:events"
 import { readdirSync, renameSync, statSync } from "node:fs"
 import { setTimeout as sleep } from "node:timers/promises"
 import { Tab } from "./fake_browser.mjs"
-
-const origin = process.env.URL
-const password = "a long password"
+import {
+  call, kill, logIn, origin, settle, signUp, start, submitLogin, traceNames, upload, verdicts,
+} from "./page_client.mjs"
 
 const resets = [
   { signal: "por_n", active: "low", min_hold: 2 },
@@ -18,15 +16,6 @@ const header = "cycle,por_n,core_rst,<b>tx\n"
 const cleanTrace = `${header}0,0,1,0\n1,0,1,0\n2,1,1,0\n3,1,0,1\n`
 const badTrace = `${header}0,0,1,1\n1,0,1,0\n2,1,0,0\n`
 
-async function call(token, method, path, body) {
-  const headers = { authorization: `Bearer ${token}`, "content-type": "application/json" }
-  const response = await fetch(origin + path, { method, headers, body: JSON.stringify(body) })
-  assert(response.ok, `${method} ${path} got ${response.status}`)
-  return response.status === 204 ? null : response.json()
-}
-
-const signUp = async name => (await call("", "POST", "/join", { name, password })).token
-
 // The team has one rule set.
 async function foundTeam(token, name) {
   const team = `/teams/${(await call(token, "POST", "/teams", { name })).id}`
@@ -35,34 +24,6 @@ async function foundTeam(token, name) {
 }
 
 const newMember = async name => foundTeam(await signUp(name), "red")
-
-async function submitLogin(tab, name, typedPassword = password) {
-  tab.field("Name").value = name
-  tab.field("Password").value = typedPassword
-  await tab.click("Log in")
-}
-
-async function logIn(name, typedPassword) {
-  const tab = await Tab.open(origin)
-  await submitLogin(tab, name, typedPassword)
-  return tab
-}
-
-async function upload(tab, name, contents) {
-  tab.field("Trace").files = [new File([contents], name)]
-  await tab.click("Upload")
-}
-
-const traceNames = tab => tab.cells("traces").map(([name]) => name)
-const verdicts = tab => tab.cells("traces").map(([name, , verdict]) => `${name}: ${verdict}`)
-
-// Lets the page refresh itself until it stops.
-async function settle(tab) {
-  for (let tries = 0; await tab.runTimers(); tries++) {
-    assert(tries < 2_000, "the page never stopped refreshing")
-    await sleep(20)
-  }
-}
 
 async function aMemberUploadsTracesAndReadsTheirReports() {
   const { token, team } = await newMember("ann")
@@ -254,8 +215,7 @@ async function aFailedCheckIsShownUntilTheTraceIsChecked() {
   const headers = { authorization: `Bearer ${token}` }
   const sent = await fetch(`${origin}${rules}/traces?name=lost.csv`, { method: "POST", headers, body: file })
   const { id } = await sent.json()
-  server.kill("SIGKILL")
-  await once(server, "exit")
+  await kill()
   const folder = `${process.env.DATA ?? "data"}/blobs`
   const stored = readdirSync(folder).map(name => `${folder}/${name}`)
     .find(path => statSync(path).size >= file.length)
@@ -431,13 +391,6 @@ async function loggingInAndOut() {
   assert.equal((await fetch(`${origin}/teams`, { headers })).status, 401)
 }
 
-let server
-
-async function start() {
-  server = spawn(process.env.PROGRAM, { stdio: ["ignore", "pipe", "inherit"] })
-  await once(server.stdout, "data")
-}
-
 try {
   await start()
   await aMemberUploadsTracesAndReadsTheirReports()
@@ -454,5 +407,5 @@ try {
   await aReportCanBeReadAfterAFloodOfLaterTraces()
   await aFailedCheckIsShownUntilTheTraceIsChecked()
 } finally {
-  server.kill("SIGKILL")
+  await kill()
 }
