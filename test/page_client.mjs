@@ -55,3 +55,17 @@ export async function settle(tab) {
     await sleep(20)
   }
 }
+
+export const localTime = moment => new Date(moment).toLocaleString()
+
+// Saves a rule set with one line, rst, and returns its summary.
+export function saveRuleSet({ token, team }, name, minHold = 2) {
+  const resets = [{ signal: "rst", active: "high", min_hold: minHold }]
+  return call(token, "POST", `${team}/rule-sets`, { name, resets })
+}
+
+export async function foundEmptyTeam(token, name) {
+  return { token, team: `/teams/${(await call(token, "POST", "/teams", { name })).id}` }
+}
+
+export const tracesOf = async ({ token, team }) => (await call(token, "GET", `${team}/traces`)).traces

@@ -4,7 +4,8 @@ import { readdirSync, renameSync, statSync } from "node:fs"
 import { setTimeout as sleep } from "node:timers/promises"
 import { Tab } from "./fake_browser.mjs"
 import {
-  call, kill, logIn, origin, settle, signUp, start, submitLogin, traceNames, upload, verdicts,
+  call, foundEmptyTeam, kill, localTime, logIn, origin, saveRuleSet, settle, signUp, start,
+  submitLogin, traceNames, tracesOf, upload, verdicts,
 } from "./page_client.mjs"
 
 const resets = [
@@ -174,6 +175,77 @@ async function aTraceGoesToTheChosenTeamAndRuleSet() {
   assert.deepEqual(verdicts(tab), ["blue.csv: violated"])
   await tab.choose("Team", "red")
   assert.deepEqual(verdicts(tab), ["red.csv: clean"])
+}
+
+const heldForTwo = "cycle,rst\n0,1\n1,1\n2,0\n"
+const heldForOne = "cycle,rst\n0,1\n1,0\n"
+
+// Logs a new member in, whose team has one rule set, soc, with just the line rst.
+async function logInWithSoc(name, minHold = 2) {
+  const member = await foundEmptyTeam(await signUp(name), "red")
+  const soc = await saveRuleSet(member, "soc", minHold)
+  return { member, soc, tab: await logIn(name) }
+}
+
+async function openReport(tab, row) {
+  await settle(tab)
+  await tab.click("Report", tab.rows("traces")[row])
+}
+
+async function aNewerRuleSetOfTheChosenNameHoldsTheUploadOnce() {
+  const { member, soc: loose, tab } = await logInWithSoc("nan", 1)
+  await sleep(1_000)  // The page gives times to the second.
+  const strict = await saveRuleSet(member, "soc", 2)
+  await upload(tab, "run.csv", heldForOne)
+  assert.deepEqual(await tracesOf(member), [])
+  assert.match(tab.text("message"), /^run\.csv wasn't sent: there's a newer rule set named soc\./)
+  const [newer, older] = tab.options("Rule set")
+  assert.equal(newer, `soc (newest, saved ${localTime(strict.saved_at)})`)
+  assert.equal(older, `soc (1 behind, saved ${localTime(loose.saved_at)})`)
+
+  await tab.click("Upload")
+  await openReport(tab, 0)
+  assert.equal(tab.text("report-title"), "run.csv: clean")
+  assert.equal(tab.text("report-rule-set"), `Rule set soc, saved ${localTime(loose.saved_at)}`)
+
+  await tab.choose("Rule set", newer)
+  await tab.click("Upload")
+  await openReport(tab, 0)
+  assert.equal(tab.text("report-title"), "run.csv: violated")
+  assert.equal(tab.text("report-rule-set"), `Rule set soc, saved ${localTime(strict.saved_at)}`)
+}
+
+async function aNewRuleSetOfAnotherNameIsJustOffered() {
+  const { member, soc, tab } = await logInWithSoc("oz")
+  await saveRuleSet(member, "uart")
+  await upload(tab, "run.csv", heldForOne)
+  assert.deepEqual((await tracesOf(member)).map(trace => trace.rule_set), [soc.id])
+  assert.deepEqual(tab.options("Rule set"), ["uart", "soc"])
+  assert.equal(tab.field("Rule set").value, soc.id)
+}
+
+async function aTeamsFirstRuleSetIsFoundByPressingUpload() {
+  const member = await foundEmptyTeam(await signUp("pat"), "red")
+  const tab = await logIn("pat")
+  await saveRuleSet(member, "soc")
+  await upload(tab, "run.csv", heldForOne)
+  assert.equal(tab.text("message"), "run.csv wasn't sent: choose a rule set.")
+  await tab.click("Upload")
+  assert.equal(tab.text("message"), "Uploaded run.csv.")
+}
+
+async function aReportNamesARuleSetThatTheMenuLacks() {
+  const { member, tab } = await logInWithSoc("quin")
+
+  // The page refreshes once more, since this trace looks slow.
+  tab.editReply = text => text.replace('"violated"', '"waiting"')
+  await upload(tab, "run.csv", heldForOne)
+  tab.editReply = null
+  const uart = await saveRuleSet(member, "uart")
+  await addTraces({ ...member, rules: `${member.team}/rule-sets/${uart.id}` }, "nightly", 1)
+  await openReport(tab, 0)
+  assert.deepEqual(tab.options("Rule set"), ["soc"])
+  assert.equal(tab.text("report-rule-set"), `Rule set uart, saved ${localTime(uart.saved_at)}`)
 }
 
 async function aRefusedUploadIsShownAndCanBeTriedAgain() {
@@ -397,6 +469,10 @@ try {
   await aMemberUploadsADumpAndThenACsvTrace()
   await theUrgentBoxHoldsForOneAcceptedUpload()
   await aTraceGoesToTheChosenTeamAndRuleSet()
+  await aNewerRuleSetOfTheChosenNameHoldsTheUploadOnce()
+  await aNewRuleSetOfAnotherNameIsJustOffered()
+  await aTeamsFirstRuleSetIsFoundByPressingUpload()
+  await aReportNamesARuleSetThatTheMenuLacks()
   await aRefusedUploadIsShownAndCanBeTriedAgain()
   await loggingInAndOut()
   await aWaitingTraceIsFollowedThroughAnOutage()
