@@ -89,6 +89,15 @@ function parse(tab, markup) {
   return root
 }
 
+// Its body has all arrived, so the page never waits to read it.
+const replyOf = (status, body) => ({
+  status,
+  ok: status < 300,
+  text: async () => body,
+  json: async () => JSON.parse(body),
+  blob: async () => new Blob([body]),
+})
+
 function only(found, what) {
   assert.equal(found.length, 1, `the page should show one ${what}`)
   return found[0]
@@ -103,6 +112,7 @@ export class Tab {
   isOffline = false
   editReply = null
   beforeRequest = null  // This may hold a request back, or throw to lose it.
+  network = (_request, send) => send()
   #timers = new Map()
   #lastTimer = 0
   #isReloading = false
@@ -146,8 +156,11 @@ export class Tab {
     this.lastAuthorization = options.headers?.authorization
     const headers = { ...options.headers, "sec-fetch-site": "same-origin" }
     if (options.method === "POST") headers.origin = this.origin
-    const response = await fetch(new URL(path, this.origin), { ...options, headers })
-    return this.editReply ? new Response(this.editReply(await response.text()), response) : response
+    return this.network({ method: options.method, path }, async () => {
+      const response = await fetch(new URL(path, this.origin), { ...options, headers })
+      const text = await response.text()
+      return replyOf(response.status, this.editReply?.(text) ?? text)
+    })
   }
 
   // The page's handlers return promises, so a step is over when its work is.
@@ -187,6 +200,8 @@ export class Tab {
     if (form.shown("input", "select").some(isBlank)) return
     assert(await this.#fire(form.onsubmit), "the form would have left the page")
   }
+
+  get hasTimers() { return this.#timers.size > 0 }
 
   // Runs the timers that are set, without waiting for them. Returns whether there were any.
   async runTimers() {

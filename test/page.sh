@@ -5,4 +5,4 @@ if ! command -v nodejs > /dev/null; then
   exit 0
 fi
 
-exec nodejs "$(dirname "$0")/page_steps.mjs"
+nodejs "$(dirname "$0")/page_steps.mjs" && nodejs "$(dirname "$0")/page_walks.mjs"

@@ -21,7 +21,8 @@ export async function kill() {
 
 export async function call(token, method, path, body) {
   const headers = { authorization: `Bearer ${token}`, "content-type": "application/json" }
-  const response = await fetch(origin + path, { method, headers, body: JSON.stringify(body) })
+  const sent = body instanceof File ? body : JSON.stringify(body)
+  const response = await fetch(origin + path, { method, headers, body: sent })
   assert(response.ok, `${method} ${path} got ${response.status}`)
   return response.status === 204 ? null : response.json()
 }

@@ -1,0 +1,202 @@
+// Has a member use the page at random, while the network delays, reorders and loses what's sent, and
+// checks the page after every step. page.sh runs this. SEED=7 repeats just that walk.
+import assert from "node:assert/strict"
+import { setImmediate as nextTurn, setTimeout as sleep } from "node:timers/promises"
+import {
+  call, foundEmptyTeam, kill, localTime, logIn, saveRuleSet, signUp, start, tracesOf,
+} from "./page_client.mjs"
+import { PoorNetwork } from "./poor_network.mjs"
+
+const walks = 60
+const stepsPerWalk = 150
+
+const isUpload = ({ method }) => method === "POST"
+
+// Every trace is violated and has the same name, but its cycles are its own.
+let lastCycle = 0
+const newFile = () => new File([`cycle,rst\n${++lastCycle},1\n${++lastCycle},0\n`], "run.csv")
+
+class Walk {
+  log = []
+  network = new PoorNetwork()
+  teams = []  // each with its `ruleSets`, newest first
+  lastPress = null  // of Upload, with what the member could see then
+  choice = ""  // the rule set that the member last saw chosen
+  #random
+
+  constructor(seed) { this.#random = Math.imul(seed, 0x9e3779b1) >>> 0 }
+
+  pick(items) {
+    this.#random = (Math.imul(this.#random, 1_664_525) + 1_013_904_223) >>> 0
+    return items[Math.floor(this.#random / 2 ** 32 * items.length)]
+  }
+
+  get team() { return this.teams.find(each => each.team.endsWith(this.tab.field("Team").value)) }
+  get menu() { return this.tab.field("Rule set") }
+  get offered() { return this.menu.children.map(option => option.value).filter(id => id) }
+  get message() { return this.tab.text("message") }
+  get isUploading() { return this.tab.buttons("Upload")[0].disabled }
+
+  async begin(name) {
+    const token = await signUp(name)
+    for (const color of ["red", "blue"]) {
+      const team = await foundEmptyTeam(token, color)
+      team.ruleSets = [await saveRuleSet(team, "soc")]
+      const path = `${team.team}/rule-sets/${team.ruleSets[0].id}/traces?name=run.csv`
+      for (const file of [newFile(), newFile()]) await call(token, "POST", path, file)
+      await this.awaitChecks(team)
+      this.teams.push({ ...team, color })
+    }
+
+    this.tab = await logIn(name)
+    this.tab.field("Trace").files = [newFile()]
+    this.tab.network = (request, send) => {
+      if (isUpload(request)) this.lastPress.sentTo = request.path
+      return this.network.carry(request, isUpload(request) ? this.uploader(send) : send)
+    }
+  }
+
+  // A trace is checked before anything else happens, so that a seed always gives the same walk.
+  uploader(send) {
+    const press = this.lastPress
+    return async () => {
+      const reply = await send()
+      await this.awaitChecks(press.team)
+      return reply
+    }
+  }
+
+  async awaitChecks(team) {
+    while ((await tracesOf(team)).some(trace => trace.verdict === "waiting")) await sleep(1)
+  }
+
+  // The member doesn't wait for the page, so what they begin isn't awaited.
+  memberSteps = {
+    chooseTeam() {
+      this.tab.choose("Team", this.teams.find(each => each !== this.team).color)
+      this.choice = ""
+    },
+    chooseRuleSet() {
+      const option = this.pick(this.menu.children.filter(each => each.value !== this.menu.value))
+      if (!option) return
+      this.tab.choose("Rule set", option.textContent)
+      this.choice = option.value
+    },
+    pressUpload() {
+      if (this.isUploading) return
+      const { team, offered } = this
+      this.lastPress = { team, offered, chosen: this.menu.value, saved: [...team.ruleSets] }
+      this.tab.click("Upload")
+    },
+    pressReport() {
+      const row = this.pick(this.tab.rows("traces"))
+      if (row) this.tab.click("Report", row)
+    },
+  }
+
+  otherSteps = {
+    runTimers() { this.tab.runTimers() },
+    async saveRuleSet() {
+      this.team.ruleSets.unshift(await saveRuleSet(this.team, this.pick(["soc", "soc", "uart"])))
+    },
+    async deleteRuleSet() {
+      const { token, team, ruleSets } = this.team
+      const { id } = this.pick(ruleSets)
+      if ((await tracesOf(this.team)).some(trace => trace.rule_set === id)) return
+      await call(token, "DELETE", `${team}/rule-sets/${id}`)
+      this.team.ruleSets = ruleSets.filter(each => each.id !== id)
+    },
+  }
+
+  // The network mostly works, or the member would get nowhere.
+  nextStep() {
+    const call = this.pick(this.network.calls)
+    if (!call || this.pick([true, false])) {
+      return this.pick(Object.entries({ ...this.memberSteps, ...this.otherSteps }))
+    }
+
+    const move = this.pick(["serve", "serve", "deliver", "deliver", "deliver", "lose"])
+    return [`${move} ${call.method} ${call.path}`, () => this.network[move](call)]
+  }
+
+  async take(name, step) {
+    this.log.push(name)
+    await step.call(this)
+    await nextTurn()
+    for (const check of checks) await check(this)
+  }
+
+  async calmDown() {
+    for (let rounds = 0; this.network.calls.length || this.tab.hasTimers; rounds++) {
+      assert(rounds < 200, "the page never stopped refreshing")
+      const [call] = this.network.calls
+      if (call) await this.take(`deliver ${call.path}`, () => this.network.deliver(call))
+      else await this.take("runTimers", this.otherSteps.runTimers)
+    }
+  }
+}
+
+// These hold after every step.
+const checks = [
+  function aTraceIsSentOnlyAgainstAChoiceThatWasMadeAmongAllOfItsName({ lastPress }) {
+    if (!lastPress?.sentTo) return
+    const { team, chosen, offered, saved, sentTo } = lastPress
+    assert(chosen && sentTo.startsWith(`${team.team}/rule-sets/${chosen}/traces?`))
+    const { name } = saved.find(each => each.id === chosen)
+    for (const each of saved) assert(each.name !== name || offered.includes(each.id))
+  },
+
+  function onlyTheMemberChoosesARuleSet(walk) {
+    const { menu, team, choice } = walk
+    const isStillSaved = team.ruleSets.some(each => each.id === choice)
+    if (choice) assert(menu.value === choice || (menu.value === "" && !isStillSaved))
+    walk.choice = menu.value
+  },
+
+  function ruleSetsLookDifferentAndTheNewestOfEachNameIsMarked({ tab }) {
+    const labels = tab.options("Rule set")
+    assert.equal(new Set(labels).size, labels.length)
+    for (const name of ["soc", "uart"]) {
+      const alike = labels.filter(label => label.startsWith(name))
+      const marked = alike.filter(label => label.includes("newest"))
+      assert.deepEqual(marked, alike.length > 1 ? [alike[0]] : [])
+    }
+  },
+]
+
+// These hold once the network has worked for a while.
+const lastChecks = [
+  async function aTraceCanBeUploadedAgainstAnyRuleSet(walk) {
+    const press = async () => {
+      await walk.take("pressUpload", walk.memberSteps.pressUpload)
+      await walk.calmDown()
+    }
+
+    await press()
+    assert.deepEqual(walk.offered, walk.team.ruleSets.map(each => each.id))
+    do await walk.take("chooseRuleSet", walk.memberSteps.chooseRuleSet); while (!walk.menu.value)
+    await press()
+    assert.equal(walk.message.split("\n")[0], "Uploaded run.csv.")
+  },
+]
+
+async function run(seed) {
+  const walk = new Walk(seed)
+  try {
+    await walk.begin(`walker-${seed}`)
+    for (let taken = 0; taken < stepsPerWalk; taken++) await walk.take(...walk.nextStep())
+    await walk.calmDown()
+    for (const check of lastChecks) await check(walk)
+  } catch (failure) {
+    console.error(`SEED=${seed} fails at step ${walk.log.length}:\n  ${walk.log.slice(-12).join("\n  ")}`)
+    throw failure
+  }
+}
+
+try {
+  await start()
+  const seeds = process.env.SEED ? [Number(process.env.SEED)] : [...Array(walks).keys()]
+  for (const seed of seeds) await run(seed)
+} finally {
+  await kill()
+}
