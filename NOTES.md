@@ -30,6 +30,10 @@ None.
 ## Other rules
 - A trace is a VCD dump if its upload names a clock, and otherwise CSV, whatever it's called. The
   page sends the clock and scope only with a file whose name ends in `.vcd`, and asks for a clock.
+- If the chosen rule set has been deleted, the page sends nothing, and chooses no other in its place.
+  If pressing Upload couldn't bring the menu up to date, the trace isn't sent. The menu then catches
+  up by itself, and a newer rule set that it finds still holds the next upload once, unless I've
+  changed my choice since.
 - A CSV trace needs a clock if its first character, after any blank space, is `$`.
 - A dump is malformed if it has any of these:
   - a timescale other than 1, 10 or 100 of `s`, `ms`, `us`, `ns`, `ps` or `fs`, or a second one;

@@ -37,10 +37,17 @@ api $TRACE/violations.csv
     2,hold,core_rst,,core_rst is held for at least 3 cycles
     2,order,core_rst,por_n,core_rst deasserts after por_n
 
-A member can also log in at http://127.0.0.1:8080 in a browser, to upload traces and read reports.
-
 Run it on your company's own network, since anyone who can reach it may sign up and found teams.
 Teams take turns on the workers, but enough teams flooding at once can delay another's trace.
+
+## The page
+
+A member can also log in at http://127.0.0.1:8080 in a browser, to upload traces and read reports.
+
+Pressing Upload first brings the menu of rule sets up to date. If that finds a newer one of the
+chosen name, the trace isn't sent, and the next press uses whichever is then chosen. Rule sets that
+share a name are shown as `soc (newest, saved …)` and `soc (1 behind, saved …)`. A report names its
+rule set, and says when that was saved.
 
 ## Traces
 

@@ -234,6 +234,19 @@ async function aTeamsFirstRuleSetIsFoundByPressingUpload() {
   assert.equal(tab.text("message"), "Uploaded run.csv.")
 }
 
+async function aNewerRuleSetThatArrivesUnaskedStillHoldsTheUpload() {
+  const { member, tab } = await logInWithSoc("ray", 1)
+  await saveRuleSet(member, "soc", 2)
+  tab.isOffline = true
+  await upload(tab, "run.csv", heldForOne)
+  tab.isOffline = false
+  await settle(tab)
+  assert.equal(tab.options("Rule set").length, 2)
+  await tab.click("Upload")
+  assert.match(tab.text("message"), /there's a newer rule set named soc/)
+  assert.deepEqual(await tracesOf(member), [])
+}
+
 async function aReportNamesARuleSetThatTheMenuLacks() {
   const { member, tab } = await logInWithSoc("quin")
 
@@ -251,11 +264,12 @@ async function aReportNamesARuleSetThatTheMenuLacks() {
 async function aRefusedUploadIsShownAndCanBeTriedAgain() {
   const { token, rules } = await newMember("cy")
   const tab = await logIn("cy")
-  await call(token, "DELETE", rules)
+  tab.beforeRequest = method => method === "POST" && call(token, "DELETE", rules)
   await upload(tab, "run.csv", cleanTrace)
   assert.equal(tab.text("message"), "it wasn't found")
   assert.deepEqual(verdicts(tab), [])
-  assert(!tab.buttons("Upload")[0].disabled)
+  await tab.click("Upload")
+  assert.equal(tab.text("message"), "run.csv wasn't sent: the rule set soc has been deleted.")
 }
 
 async function aWaitingTraceIsFollowedThroughAnOutage() {
@@ -472,6 +486,7 @@ try {
   await aNewerRuleSetOfTheChosenNameHoldsTheUploadOnce()
   await aNewRuleSetOfAnotherNameIsJustOffered()
   await aTeamsFirstRuleSetIsFoundByPressingUpload()
+  await aNewerRuleSetThatArrivesUnaskedStillHoldsTheUpload()
   await aReportNamesARuleSetThatTheMenuLacks()
   await aRefusedUploadIsShownAndCanBeTriedAgain()
   await loggingInAndOut()

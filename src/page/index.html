@@ -26,7 +26,7 @@
   <label>Team <select id="team"></select></label>
   <button id="logout">Log out</button>
   <form id="upload">
-    <label>Rule set <select id="rule-set" required></select></label>
+    <label>Rule set <select id="rule-set"></select></label>
     <label>Trace <input id="file" type="file" accept=".csv,text/csv,.vcd" required></label>
     <label>Urgent <input id="urgent" type="checkbox" autocomplete="off"></label>
     <fieldset>
@@ -39,6 +39,7 @@
 
   <section id="report" hidden>
     <h2 id="report-title"></h2>
+    <p id="report-rule-set"></p>
     <p id="report-sampling"></p>
     <p id="report-note"></p>
     <table>

@@ -3,12 +3,17 @@
 const element = id => document.getElementById(id)
 const say = text => { element("message").textContent = text }
 const teamPath = () => `/teams/${element("team").value}`
+const localTime = moment => new Date(moment).toLocaleString()
 
 let token = null
 let nextRefresh = null
 let lastFailure = null
 let hasTeams = false
-let ruleSetsFor = null  // the path of the team whose rule sets are offered
+
+// Rule sets, newest first: those in the menu, and those that it had when the member last used it.
+let offered = []
+let noticed = []
+let needsRuleSets = true
 
 // Where each page of traces starts, from the newest to the one that's wanted.
 let cursors = [""]
@@ -34,6 +39,18 @@ async function getAll(path, field) {
   }
   return items
 }
+
+// Replies can overtake each other, so requests for the same part of the page take turns. Beginning
+// a turn gives a function that says whether it's still the latest.
+function turns() {
+  let latest = 0
+  return () => {
+    const mine = ++latest
+    return () => mine === latest
+  }
+}
+
+const beginMenuTurn = turns()
 
 // Makes an event handler that shows its failure.
 const handler = action => async event => {
@@ -70,7 +87,8 @@ async function logOut() {
 async function changeTeam() {
   for (const id of ["report", "newer", "older"]) element(id).hidden = true
   for (const id of ["rule-set", "traces"]) element(id).replaceChildren()
-  ruleSetsFor = null
+  offered = []
+  needsRuleSets = true
   await turnTo([""])
 }
 
@@ -85,7 +103,7 @@ async function refresh() {
   try {
     if (!hasTeams) await showTeams()
     if (!element("team").value) return say("You aren't in a team yet.")
-    if (ruleSetsFor !== teamPath()) await showRuleSets()
+    if (needsRuleSets) await showRuleSets()
     await showTraces()
     if (element("message").textContent === lastFailure) say("")
   } catch (failure) {
@@ -105,14 +123,39 @@ async function showTeams() {
   hasTeams = true
 }
 
+// Returns the rule sets that it found, even if the member has gone on to another team.
 async function showRuleSets() {
-  const team = teamPath()
-  const ruleSets = await getAll(`${team}/rule-sets`, "rule_sets")
+  const isLatest = beginMenuTurn()
+  needsRuleSets = false
+  try {
+    const ruleSets = await getAll(`${teamPath()}/rule-sets`, "rule_sets")
+    if (isLatest()) offerRuleSets(ruleSets)
+    return ruleSets
+  } catch (failure) {
+    if (isLatest()) needsRuleSets = true
+    refreshSoon()
+    throw failure
+  }
+}
 
-  // Offering them a second time would undo the member's choice.
-  if (team !== teamPath() || team === ruleSetsFor) return
-  offer("rule-set", ruleSets)
-  ruleSetsFor = team
+// This keeps the member's choice. If that has been deleted, nothing is chosen in its place.
+function offerRuleSets(ruleSets) {
+  const [chosen, wasEmpty] = [element("rule-set").value, offered.length === 0]
+  const choices = ruleSets.map(each => ({ id: each.id, name: labelOf(each, ruleSets) }))
+  const isKept = choices.some(each => each.id === chosen)
+  offer("rule-set", isKept || wasEmpty ? choices : [{ id: "", name: "Choose one" }, ...choices])
+  if (isKept) element("rule-set").value = chosen
+  offered = ruleSets
+  if (wasEmpty) noticed = offered
+}
+
+// Two of one name may have been saved in the same second, so each also has its place among them.
+function labelOf(ruleSet, ruleSets) {
+  const namesakes = ruleSets.filter(each => each.name === ruleSet.name)
+  if (namesakes.length === 1) return ruleSet.name
+  const place = namesakes.indexOf(ruleSet)
+  const age = place === 0 ? "newest" : `${place} behind`
+  return `${ruleSet.name} (${age}, saved ${localTime(ruleSet.saved_at)})`
 }
 
 async function showTraces() {
@@ -126,7 +169,7 @@ async function showTraces() {
     const open = make("button", { id: `open-${trace.id}`, onclick, disabled }, "Report")
     const verdict = trace.problem ? `${trace.verdict}: ${trace.problem}` : trace.verdict
     const priority = trace.urgent ? make("strong", {}, "Urgent") : ""
-    return row(trace.name, new Date(trace.uploaded_at).toLocaleString(), verdict, priority, open)
+    return row(trace.name, localTime(trace.uploaded_at), verdict, priority, open)
   }))
 
   // A button that had the focus has just been replaced.
@@ -148,6 +191,23 @@ function samplingQuery(file) {
   return scope ? `&clock=${clock}&scope=${scope}` : `&clock=${clock}`
 }
 
+// Brings the menu up to date. If a trace shouldn't be sent against the chosen rule set, says why.
+async function objectionToRuleSet() {
+  if (!element("team").value) return "choose a team."
+  const [chosen, known] = [offered.find(each => each.id === element("rule-set").value), noticed]
+  const ruleSets = await showRuleSets()
+  noticed = offered
+  if (!chosen) return "choose a rule set."
+
+  const newest = ruleSets.find(each => each.name === chosen.name)
+  if (newest && ![chosen, ...known].some(each => each.id === newest.id)) {
+    return `there's a newer rule set named ${chosen.name}. Choose one, and press Upload again.`
+  }
+
+  const isDeleted = !ruleSets.some(each => each.id === chosen.id)
+  return isDeleted ? `the rule set ${chosen.name} has been deleted.` : null
+}
+
 async function upload() {
   const [file] = element("file").files
   const sampling = samplingQuery(file)
@@ -156,6 +216,8 @@ async function upload() {
   say(`Uploading ${file.name}…`)
   element("send").disabled = true
   try {
+    const objection = await objectionToRuleSet().catch(failure => failure.message)
+    if (objection) return say(`${file.name} wasn't sent: ${objection}`)
     const type = sampling ? "text/plain" : "text/csv"
     await send("POST", `${path}?name=${encodeURIComponent(file.name)}${sampling}${urgency}`, file, type)
   } finally {
@@ -169,8 +231,11 @@ async function upload() {
 async function showReport(team, id) {
   const path = `${team}/traces/${id}`
   const report = await get(path)
+  const ruleSet =
+    offered.find(each => each.id === report.rule_set) ?? await get(`${team}/rule-sets/${report.rule_set}`)
   if (team !== teamPath()) return
   element("report-title").textContent = `${report.name}: ${report.verdict}`
+  element("report-rule-set").textContent = `Rule set ${ruleSet.name}, saved ${localTime(ruleSet.saved_at)}`
   element("report-note").textContent =
     report.problem ?? `Cycles ${report.first_cycle} to ${report.last_cycle}`
   element("report-sampling").textContent = `Clock ${report.clock}, scope ${report.scope ?? "none"}`
@@ -194,4 +259,5 @@ async function download(path, traceName) {
 element("login").onsubmit = handler(logIn)
 element("logout").onclick = handler(logOut)
 element("team").onchange = handler(changeTeam)
+element("rule-set").onchange = () => { noticed = offered }
 element("upload").onsubmit = handler(upload)
