@@ -70,3 +70,23 @@ export async function foundEmptyTeam(token, name) {
 }
 
 export const tracesOf = async ({ token, team }) => (await call(token, "GET", `${team}/traces`)).traces
+
+// Takes a step, and holds back the server's reply to the first request that matches. Returns a
+// function that lets the reply through.
+export async function holdReply(tab, pattern, step) {
+  const usual = tab.network
+  let release, work
+  await new Promise(onHeld => {
+    tab.network = async (request, send) => {
+      if (!pattern.test(`${request.method} ${request.path}`)) return usual(request, send)
+      tab.network = usual
+      const reply = await send()
+      await new Promise(resolve => { release = resolve; onHeld() })
+      return reply
+    }
+
+    work = step()
+  })
+
+  return () => { release(); return work }
+}

@@ -4,8 +4,8 @@ import { readdirSync, renameSync, statSync } from "node:fs"
 import { setTimeout as sleep } from "node:timers/promises"
 import { Tab } from "./fake_browser.mjs"
 import {
-  call, foundEmptyTeam, kill, localTime, logIn, origin, saveRuleSet, settle, signUp, start,
-  submitLogin, traceNames, tracesOf, upload, verdicts,
+  call, foundEmptyTeam, holdReply, kill, localTime, logIn, origin, saveRuleSet, settle, signUp,
+  start, submitLogin, traceNames, tracesOf, upload, verdicts,
 } from "./page_client.mjs"
 
 const resets = [
@@ -261,6 +261,39 @@ async function aReportNamesARuleSetThatTheMenuLacks() {
   assert.equal(tab.text("report-rule-set"), `Rule set uart, saved ${localTime(uart.saved_at)}`)
 }
 
+async function aLateReplyNeverShowsAnotherTracesReport() {
+  const { member, tab } = await logInWithSoc("sam")
+  await upload(tab, "run.csv", heldForTwo)
+  await sleep(1_000)  // The page gives times to the second.
+  await upload(tab, "run.csv", heldForOne)
+  const [bad] = await tracesOf(member)
+  const [openBad, openClean] = [0, 1].map(row => () => openReport(tab, row))
+  const holdCleanReport = () => holdReply(tab, /^GET .*\/traces\/\w+$/, openClean)
+
+  let letThrough = await holdCleanReport()
+  await openBad()
+  await letThrough()
+  assert.equal(tab.text("report-title"), "run.csv: violated")
+  assert.equal(tab.text("report-uploaded"), `Uploaded ${localTime(bad.uploaded_at)}`)
+  await tab.click("Download violations")
+  assert.match(await tab.downloads.pop().file.text(), /^1,hold,rst,/m)
+
+  // The sheet is late, and not the report.
+  await openClean()
+  letThrough = await holdReply(tab, /violations/, () => tab.click("Download violations"))
+  await openBad()
+  await letThrough()
+  assert.deepEqual(tab.downloads, [])
+
+  // The second request is lost.
+  letThrough = await holdCleanReport()
+  tab.isOffline = true
+  await openBad()
+  await letThrough()
+  assert.equal(tab.text("report"), undefined)
+  assert.match(tab.text("message"), /The report on run\.csv couldn't be loaded: Failed to fetch/)
+}
+
 async function aRefusedUploadIsShownAndCanBeTriedAgain() {
   const { token, rules } = await newMember("cy")
   const tab = await logIn("cy")
@@ -488,6 +521,7 @@ try {
   await aTeamsFirstRuleSetIsFoundByPressingUpload()
   await aNewerRuleSetThatArrivesUnaskedStillHoldsTheUpload()
   await aReportNamesARuleSetThatTheMenuLacks()
+  await aLateReplyNeverShowsAnotherTracesReport()
   await aRefusedUploadIsShownAndCanBeTriedAgain()
   await loggingInAndOut()
   await aWaitingTraceIsFollowedThroughAnOutage()
