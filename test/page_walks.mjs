@@ -21,6 +21,7 @@ class Walk {
   network = new PoorNetwork()
   teams = []  // each with its `ruleSets`, newest first
   lastPress = null  // of Upload, with what the member could see then
+  lastAsked = null  // the server's report on the trace whose Report was pressed last
   choice = ""  // the rule set that the member last saw chosen
   #random
 
@@ -75,6 +76,7 @@ class Walk {
     chooseTeam() {
       this.tab.choose("Team", this.teams.find(each => each !== this.team).color)
       this.choice = ""
+      this.lastAsked = null
     },
     chooseRuleSet() {
       const option = this.pick(this.menu.children.filter(each => each.value !== this.menu.value))
@@ -88,10 +90,17 @@ class Walk {
       this.lastPress = { team, offered, chosen: this.menu.value, saved: [...team.ruleSets] }
       this.tab.click("Upload")
     },
-    pressReport() {
-      const row = this.pick(this.tab.rows("traces"))
-      if (row) this.tab.click("Report", row)
+    async pressReport() {
+      const button = this.pick(this.tab.buttons("Report").filter(each => !each.disabled))
+      if (!button) return
+      const { token, team } = this.team
+      this.lastAsked = await call(token, "GET", `${team}/traces/${button.id.replace("open-", "")}`)
+      this.tab.click("Report", button.closest("tr"))
     },
+    pressDownload() {
+      if (this.tab.buttons("Download violations").length) this.tab.click("Download violations")
+    },
+    pickFile() { this.tab.field("Trace").files = [newFile()] },
   }
 
   otherSteps = {
@@ -160,6 +169,20 @@ const checks = [
       const alike = labels.filter(label => label.startsWith(name))
       const marked = alike.filter(label => label.includes("newest"))
       assert.deepEqual(marked, alike.length > 1 ? [alike[0]] : [])
+    }
+  },
+
+  function aReportIsTheOneThatWasAskedForLast({ tab, team, lastAsked }) {
+    if (!tab.text("report")) return
+    const ruleSet = team.ruleSets.find(each => each.id === lastAsked?.rule_set)
+    assert.equal(tab.text("report-note"), `Cycles ${lastAsked?.first_cycle} to ${lastAsked?.last_cycle}`)
+    assert.equal(tab.text("report-uploaded"), `Uploaded ${localTime(lastAsked.uploaded_at)}`)
+    assert.equal(tab.text("report-rule-set"), `Rule set ${ruleSet.name}, saved ${localTime(ruleSet.saved_at)}`)
+  },
+
+  async function soIsASpreadsheet({ tab, lastAsked }) {
+    for (const { file } of tab.downloads.splice(0)) {
+      assert((await file.text()).includes(`\n${lastAsked?.last_cycle},hold,`))
     }
   },
 ]
