@@ -26,6 +26,7 @@ None.
 15. A trace gets the same findings whether or not it's urgent.
 16. A failed trace's next try waits for its team's first checks, even if it's urgent.
 17. A clock edge that's written before a `$dumpoff` is checked, even if they share a time.
+18. The page never shows a report other than the one that I asked for last.
 
 ## Other rules
 - A trace is a VCD dump if its upload names a clock, and otherwise CSV, whatever it's called. The
@@ -34,6 +35,8 @@ None.
   If pressing Upload couldn't bring the menu up to date, the trace isn't sent. The menu then catches
   up by itself, and a newer rule set that it finds still holds the next upload once, unless I've
   changed my choice since.
+- Pressing Report closes the open report at once. A spreadsheet that's still on its way is then
+  dropped, as it is on a change of team. An upload leaves the report open.
 - A CSV trace needs a clock if its first character, after any blank space, is `$`.
 - A dump is malformed if it has any of these:
   - a timescale other than 1, 10 or 100 of `s`, `ms`, `us`, `ns`, `ps` or `fs`, or a second one;

@@ -47,7 +47,7 @@ A member can also log in at http://127.0.0.1:8080 in a browser, to upload traces
 Pressing Upload first brings the menu of rule sets up to date. If that finds a newer one of the
 chosen name, the trace isn't sent, and the next press uses whichever is then chosen. Rule sets that
 share a name are shown as `soc (newest, saved …)` and `soc (1 behind, saved …)`. A report names its
-rule set, and says when that was saved.
+rule set, and says when that was saved and when its trace was uploaded.
 
 ## Traces
 

@@ -39,6 +39,7 @@
 
   <section id="report" hidden>
     <h2 id="report-title"></h2>
+    <p id="report-uploaded"></p>
     <p id="report-rule-set"></p>
     <p id="report-sampling"></p>
     <p id="report-note"></p>

@@ -51,6 +51,7 @@ function turns() {
 }
 
 const beginMenuTurn = turns()
+const beginReportTurn = turns()
 
 // Makes an event handler that shows its failure.
 const handler = action => async event => {
@@ -85,7 +86,8 @@ async function logOut() {
 
 // Nothing of the last team's may stay, in case the new one's doesn't arrive.
 async function changeTeam() {
-  for (const id of ["report", "newer", "older"]) element(id).hidden = true
+  closeReport()
+  for (const id of ["newer", "older"]) element(id).hidden = true
   for (const id of ["rule-set", "traces"]) element(id).replaceChildren()
   offered = []
   needsRuleSets = true
@@ -164,7 +166,7 @@ async function showTraces() {
   if (path !== tracesPath()) return
   const focused = document.activeElement
   element("traces").replaceChildren(...traces.map(trace => {
-    const onclick = handler(() => showReport(team, trace.id))
+    const onclick = handler(() => openReport(team, trace))
     const disabled = trace.verdict === "waiting"
     const open = make("button", { id: `open-${trace.id}`, onclick, disabled }, "Report")
     const verdict = trace.problem ? `${trace.verdict}: ${trace.problem}` : trace.verdict
@@ -228,14 +230,34 @@ async function upload() {
   await turnTo([""])
 }
 
-async function showReport(team, id) {
-  const path = `${team}/traces/${id}`
-  const report = await get(path)
-  const ruleSet =
-    offered.find(each => each.id === report.rule_set) ?? await get(`${team}/rule-sets/${report.rule_set}`)
-  if (team !== teamPath()) return
+// No reply that's still on its way can open a report, or download its sheet, after this.
+function closeReport() {
+  element("report").hidden = true
+  return beginReportTurn()
+}
+
+async function openReport(team, trace) {
+  const isLatest = closeReport()
+  const path = `${team}/traces/${trace.id}`
+  try {
+    const report = await get(path)
+    const ruleSet = offered.find(each => each.id === report.rule_set)
+      ?? await get(`${team}/rule-sets/${report.rule_set}`)
+    if (!isLatest()) return
+    element("sheet").onclick = handler(() => download(`${path}/violations.csv`, trace.name, isLatest))
+    showReport(report, ruleSet)
+  } catch (failure) {
+    if (!isLatest()) return
+    say(`The report on ${trace.name} couldn't be loaded: ${failure.message}`)
+    element("message").scrollIntoView()
+  }
+}
+
+function showReport(report, ruleSet) {
   element("report-title").textContent = `${report.name}: ${report.verdict}`
-  element("report-rule-set").textContent = `Rule set ${ruleSet.name}, saved ${localTime(ruleSet.saved_at)}`
+  element("report-uploaded").textContent = `Uploaded ${localTime(report.uploaded_at)}`
+  element("report-rule-set").textContent =
+    `Rule set ${ruleSet.name}, saved ${localTime(ruleSet.saved_at)}`
   element("report-note").textContent =
     report.problem ?? `Cycles ${report.first_cycle} to ${report.last_cycle}`
   element("report-sampling").textContent = `Clock ${report.clock}, scope ${report.scope ?? "none"}`
@@ -245,14 +267,15 @@ async function showReport(team, id) {
     return row(rule.rule, `${rule.first_violation ?? "none"}`, ...time)
   }))
   element("sheet").hidden = !report.rules
-  element("sheet").onclick = handler(() => download(`${path}/violations.csv`, report.name))
   element("report").hidden = false
   element("report").scrollIntoView()
 }
 
 // A plain link wouldn't send the token.
-async function download(path, traceName) {
-  const href = URL.createObjectURL(await (await send("GET", path)).blob())
+async function download(path, traceName, isStillWanted) {
+  const sheet = await (await send("GET", path)).blob()
+  if (!isStillWanted()) return
+  const href = URL.createObjectURL(sheet)
   make("a", { href, download: `violations-${traceName.replace(/\.(csv|vcd)$/, "")}.csv` }).click()
 }
 
