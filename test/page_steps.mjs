@@ -294,6 +294,17 @@ async function aLateReplyNeverShowsAnotherTracesReport() {
   assert.match(tab.text("message"), /The report on run\.csv couldn't be loaded: Failed to fetch/)
 }
 
+async function aLateListTakesNoTraceOffThePage() {
+  await saveRuleSet(await foundEmptyTeam(await signUp("tom"), "red"), "soc")
+  const tab = await Tab.open(origin)
+  const letThrough = await holdReply(tab, /^GET .*\/traces\?/, () => submitLogin(tab, "tom"))
+  await upload(tab, "run.csv", heldForOne)
+  await settle(tab)
+  await letThrough()
+  await settle(tab)
+  assert.deepEqual(verdicts(tab), ["run.csv: violated"])
+}
+
 async function aRefusedUploadIsShownAndCanBeTriedAgain() {
   const { token, rules } = await newMember("cy")
   const tab = await logIn("cy")
@@ -522,6 +533,7 @@ try {
   await aNewerRuleSetThatArrivesUnaskedStillHoldsTheUpload()
   await aReportNamesARuleSetThatTheMenuLacks()
   await aLateReplyNeverShowsAnotherTracesReport()
+  await aLateListTakesNoTraceOffThePage()
   await aRefusedUploadIsShownAndCanBeTriedAgain()
   await loggingInAndOut()
   await aWaitingTraceIsFollowedThroughAnOutage()
