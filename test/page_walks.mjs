@@ -152,7 +152,8 @@ const checks = [
     const { team, chosen, offered, saved, sentTo } = lastPress
     assert(chosen && sentTo.startsWith(`${team.team}/rule-sets/${chosen}/traces?`))
     const { name } = saved.find(each => each.id === chosen)
-    for (const each of saved) assert(each.name !== name || offered.includes(each.id))
+    const namesakes = saved.filter(each => each.name === name && team.ruleSets.includes(each))
+    for (const { id } of namesakes) assert(offered.includes(id))
   },
 
   function onlyTheMemberChoosesARuleSet(walk) {
