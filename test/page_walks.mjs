@@ -20,6 +20,7 @@ class Walk {
   log = []
   network = new PoorNetwork()
   teams = []  // each with its `ruleSets`, newest first
+  slowTraces = new Set()  // the ids of those that lists say are still waiting
   lastPress = null  // of Upload, with what the member could see then
   lastAsked = null  // the server's report on the trace whose Report was pressed last
   choice = ""  // the rule set that the member last saw chosen
@@ -35,6 +36,7 @@ class Walk {
   get team() { return this.teams.find(each => each.team.endsWith(this.tab.field("Team").value)) }
   get menu() { return this.tab.field("Rule set") }
   get offered() { return this.menu.children.map(option => option.value).filter(id => id) }
+  get isIdle() { return !this.network.calls.length && !this.tab.hasTimers }
   get message() { return this.tab.text("message") }
   get isUploading() { return this.tab.buttons("Upload")[0].disabled }
 
@@ -46,25 +48,39 @@ class Walk {
       const path = `${team.team}/rule-sets/${team.ruleSets[0].id}/traces?name=run.csv`
       for (const file of [newFile(), newFile()]) await call(token, "POST", path, file)
       await this.awaitChecks(team)
-      this.teams.push({ ...team, color })
+      this.teams.push({ ...team, color, announced: [] })
     }
 
     this.tab = await logIn(name)
     this.tab.field("Trace").files = [newFile()]
+    this.tab.editReply = text => this.withSlowChecks(text)
     this.tab.network = (request, send) => {
-      if (isUpload(request)) this.lastPress.sentTo = request.path
-      return this.network.carry(request, isUpload(request) ? this.uploader(send) : send)
+      if (!isUpload(request)) return this.network.carry(request, send)
+      const press = Object.assign(this.lastPress, { sentTo: request.path })
+      return this.network.carry(request, this.uploader(send)).then(async reply => {
+        if (reply.ok) press.team.announced.push((await reply.json()).id)
+        return reply
+      })
     }
   }
 
-  // A trace is checked before anything else happens, so that a seed always gives the same walk.
+  // A trace is checked before anything else happens, so that a seed always gives the same walk. It
+  // only looks slow, until the step `finishChecks`.
   uploader(send) {
     const press = this.lastPress
     return async () => {
       const reply = await send()
       await this.awaitChecks(press.team)
+      if (reply.ok) this.slowTraces.add((await reply.json()).id)
       return reply
     }
+  }
+
+  withSlowChecks(text) {
+    if (!text.startsWith('{"traces"')) return text
+    const list = JSON.parse(text)
+    for (const trace of list.traces) if (this.slowTraces.has(trace.id)) trace.verdict = "waiting"
+    return JSON.stringify(list)
   }
 
   async awaitChecks(team) {
@@ -105,6 +121,7 @@ class Walk {
 
   otherSteps = {
     runTimers() { this.tab.runTimers() },
+    finishChecks() { this.slowTraces.clear() },
     async saveRuleSet() {
       this.team.ruleSets.unshift(await saveRuleSet(this.team, this.pick(["soc", "soc", "uart"])))
     },
@@ -119,12 +136,13 @@ class Walk {
 
   // The network mostly works, or the member would get nowhere.
   nextStep() {
-    const call = this.pick(this.network.calls)
+    if (this.log.length % 40 === 39) return ["calmDown", this.calmDown]
+    const call = this.pick(this.network.moving)
     if (!call || this.pick([true, false])) {
       return this.pick(Object.entries({ ...this.memberSteps, ...this.otherSteps }))
     }
 
-    const move = this.pick(["serve", "serve", "deliver", "deliver", "deliver", "lose"])
+    const move = this.pick(["serve", "stall", "deliver", "deliver", "deliver", "deliver", "lose"])
     return [`${move} ${call.method} ${call.path}`, () => this.network[move](call)]
   }
 
@@ -135,10 +153,12 @@ class Walk {
     for (const check of checks) await check(this)
   }
 
+  // Lets everything arrive, and the stalled replies last of all.
   async calmDown() {
-    for (let rounds = 0; this.network.calls.length || this.tab.hasTimers; rounds++) {
+    for (let rounds = 0; !this.isIdle; rounds++) {
       assert(rounds < 200, "the page never stopped refreshing")
-      const [call] = this.network.calls
+      this.slowTraces.clear()
+      const call = this.pick(this.network.moving) ?? (!this.tab.hasTimers && this.pick(this.network.calls))
       if (call) await this.take(`deliver ${call.path}`, () => this.network.deliver(call))
       else await this.take("runTimers", this.otherSteps.runTimers)
     }
@@ -185,6 +205,18 @@ const checks = [
     for (const { file } of tab.downloads.splice(0)) {
       assert((await file.text()).includes(`\n${lastAsked?.last_cycle},hold,`))
     }
+  },
+
+  async function thePageRestsOnlyOnceItsListsAreRight({ isIdle, tab, team, offered, lastPress }) {
+    if (!isIdle) return
+    const listed = tab.buttons("Report").map(button => button.id.replace("open-", ""))
+    const saved = (await tracesOf(team)).map(trace => trace.id)
+    assert(listed.every(id => saved.includes(id)) && team.announced.every(id => listed.includes(id)))
+    assert(tab.cells("traces").every(([, , verdict]) => verdict === "violated"))
+
+    assert(offered.length > 0)
+    if (lastPress?.team !== team) return
+    for (const each of lastPress.saved) assert(offered.includes(each.id) || !team.ruleSets.includes(each))
   },
 ]
 

@@ -7,10 +7,17 @@ export class PoorNetwork {
 
   // A tab's `network` is given each request, and a function that sends it to the server.
   carry = (request, send) => new Promise((resolve, reject) => {
-    this.calls.push({ ...request, send, resolve, reject, reply: null })
+    this.calls.push({ ...request, send, resolve, reject, reply: null, isStalled: false })
   })
 
+  get moving() { return this.calls.filter(call => !call.isStalled) }
+
   async serve(call) { call.reply ??= await call.send() }
+
+  async stall(call) {
+    await this.serve(call)
+    call.isStalled = true
+  }
 
   async deliver(call) {
     await this.serve(call)
