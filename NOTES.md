@@ -27,6 +27,7 @@ None.
 16. A failed trace's next try waits for its team's first checks, even if it's urgent.
 17. A clock edge that's written before a `$dumpoff` is checked, even if they share a time.
 18. The page never shows a report other than the one that I asked for last.
+19. After any lost or late reply, the page's lists come right by themselves.
 
 ## Other rules
 - A trace is a VCD dump if its upload names a clock, and otherwise CSV, whatever it's called. The

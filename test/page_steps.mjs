@@ -305,6 +305,17 @@ async function aLateListTakesNoTraceOffThePage() {
   assert.deepEqual(verdicts(tab), ["run.csv: violated"])
 }
 
+async function aLateLoginLeavesALaterOneAlone() {
+  await newMember("una")
+  await addTraces(await newMember("val"), "val", 1)
+  const tab = await Tab.open(origin)
+  const letThrough = await holdReply(tab, /login/, () => submitLogin(tab, "una"))
+  await submitLogin(tab, "val")
+  await letThrough()
+  await settle(tab)
+  assert.deepEqual([traceNames(tab), tab.text("message")], [["val-0.csv"], ""])
+}
+
 async function aRefusedUploadIsShownAndCanBeTriedAgain() {
   const { token, rules } = await newMember("cy")
   const tab = await logIn("cy")
@@ -534,6 +545,7 @@ try {
   await aReportNamesARuleSetThatTheMenuLacks()
   await aLateReplyNeverShowsAnotherTracesReport()
   await aLateListTakesNoTraceOffThePage()
+  await aLateLoginLeavesALaterOneAlone()
   await aRefusedUploadIsShownAndCanBeTriedAgain()
   await loggingInAndOut()
   await aWaitingTraceIsFollowedThroughAnOutage()

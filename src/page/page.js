@@ -50,7 +50,9 @@ function turns() {
   }
 }
 
+const beginLoginTurn = turns()
 const beginMenuTurn = turns()
+const beginListTurn = turns()
 const beginReportTurn = turns()
 
 // Makes an event handler that shows its failure.
@@ -73,7 +75,10 @@ function offer(id, choices) {
 
 async function logIn() {
   const login = { name: element("name").value, password: element("password").value }
-  token = (await (await send("POST", "/login", JSON.stringify(login))).json()).token
+  const isLatest = beginLoginTurn()
+  const session = await (await send("POST", "/login", JSON.stringify(login))).json()
+  if (!isLatest()) return
+  token = session.token
   element("login").hidden = true
   element("work").hidden = false
   say("")
@@ -162,8 +167,9 @@ function labelOf(ruleSet, ruleSets) {
 
 async function showTraces() {
   const [team, path, shown] = [teamPath(), tracesPath(), cursors]
+  const isLatest = beginListTurn()
   const { traces, next } = await get(path)
-  if (path !== tracesPath()) return
+  if (!isLatest() || path !== tracesPath()) return
   const focused = document.activeElement
   element("traces").replaceChildren(...traces.map(trace => {
     const onclick = handler(() => openReport(team, trace))
