@@ -316,6 +316,27 @@ async function aLateLoginLeavesALaterOneAlone() {
   assert.deepEqual([traceNames(tab), tab.text("message")], [["val-0.csv"], ""])
 }
 
+async function aFailedUploadsMessageOutlastsEveryRefresh() {
+  const { member, tab } = await logInWithSoc("wyn")
+  tab.editReply = text => text.replace('"clean"', '"waiting"')
+  await upload(tab, "long.csv", heldForTwo)
+  tab.editReply = null
+
+  tab.isOffline = true
+  await upload(tab, "run.csv", heldForOne)
+  await tab.runTimers()
+  const [failure, refreshFailure] = tab.text("message").split("\n")
+  tab.isOffline = false
+  await settle(tab)
+  assert.deepEqual(verdicts(tab), ["long.csv: clean"])
+  assert.match(tab.text("message"), /run\.csv/)
+  assert.deepEqual([tab.text("message"), refreshFailure], [failure, "Failed to fetch"])
+
+  await tab.click("Upload")
+  assert.equal(tab.text("message"), "Uploaded run.csv.")
+  assert.deepEqual((await tracesOf(member)).map(trace => trace.name), ["run.csv", "long.csv"])
+}
+
 async function aRefusedUploadIsShownAndCanBeTriedAgain() {
   const { token, rules } = await newMember("cy")
   const tab = await logIn("cy")
@@ -546,6 +567,7 @@ try {
   await aLateReplyNeverShowsAnotherTracesReport()
   await aLateListTakesNoTraceOffThePage()
   await aLateLoginLeavesALaterOneAlone()
+  await aFailedUploadsMessageOutlastsEveryRefresh()
   await aRefusedUploadIsShownAndCanBeTriedAgain()
   await loggingInAndOut()
   await aWaitingTraceIsFollowedThroughAnOutage()
