@@ -37,7 +37,7 @@ class Walk {
   get menu() { return this.tab.field("Rule set") }
   get offered() { return this.menu.children.map(option => option.value).filter(id => id) }
   get isIdle() { return !this.network.calls.length && !this.tab.hasTimers }
-  get message() { return this.tab.text("message") }
+  get messages() { return this.tab.text("message").split("\n").filter(line => line) }
   get isUploading() { return this.tab.buttons("Upload")[0].disabled }
 
   async begin(name) {
@@ -58,7 +58,7 @@ class Walk {
       if (!isUpload(request)) return this.network.carry(request, send)
       const press = Object.assign(this.lastPress, { sentTo: request.path })
       return this.network.carry(request, this.uploader(send)).then(async reply => {
-        if (reply.ok) press.team.announced.push((await reply.json()).id)
+        if (reply.ok) press.team.announced.push(press.traceId = (await reply.json()).id)
         return reply
       })
     }
@@ -93,6 +93,7 @@ class Walk {
       this.tab.choose("Team", this.teams.find(each => each !== this.team).color)
       this.choice = ""
       this.lastAsked = null
+      if (this.lastPress) this.lastPress.wasLeft = true
     },
     chooseRuleSet() {
       const option = this.pick(this.menu.children.filter(each => each.value !== this.menu.value))
@@ -207,6 +208,32 @@ const checks = [
     }
   },
 
+  function whatBecameOfAnUploadIsSaidUntilTheMemberMovesOn({ tab, lastPress, isUploading, messages }) {
+    if (!lastPress) return
+    const said = messages.find(line => /run\.csv/.test(line) && !/^The (report|spreadsheet)/.test(line))
+    if (isUploading) return assert.equal(said, lastPress.wasLeft ? undefined : "Uploading run.csv…")
+
+    // It's said even if the member left the team while they waited for it.
+    if (!lastPress.outcome) {
+      assert(said && (said === "Uploaded run.csv.") === Boolean(lastPress.traceId))
+      Object.assign(lastPress, { outcome: said, wasLeft: false })
+    }
+
+    lastPress.wasListed ||= tab.buttons("Report").some(button => button.id === `open-${lastPress.traceId}`)
+    if (lastPress.wasLeft) assert.equal(said, undefined)
+    else if (!lastPress.wasListed) assert.equal(said, lastPress.outcome)
+  },
+
+  function soIsWhyThereIsNoReport({ tab, lastAsked, network, messages }) {
+    const isSaid = messages.some(line => line.startsWith("The report on run.csv couldn't be loaded"))
+    if (!lastAsked || tab.text("report")) assert(!isSaid)
+    else assert(isSaid || network.calls.length > 0)
+  },
+
+  function aFailedRefreshIsForgottenOnceOneWorks({ isIdle, messages }) {
+    if (isIdle) assert(messages.every(line => line.includes("run.csv")))
+  },
+
   async function thePageRestsOnlyOnceItsListsAreRight({ isIdle, tab, team, offered, lastPress }) {
     if (!isIdle) return
     const listed = tab.buttons("Report").map(button => button.id.replace("open-", ""))
@@ -232,7 +259,7 @@ const lastChecks = [
     assert.deepEqual(walk.offered, walk.team.ruleSets.map(each => each.id))
     do await walk.take("chooseRuleSet", walk.memberSteps.chooseRuleSet); while (!walk.menu.value)
     await press()
-    assert.equal(walk.message.split("\n")[0], "Uploaded run.csv.")
+    assert.equal(walk.messages[0], "Uploaded run.csv.")
   },
 ]
 
