@@ -36,6 +36,9 @@ None.
   If pressing Upload couldn't bring the menu up to date, the trace isn't sent. The menu then catches
   up by itself, and a newer rule set that it finds still holds the next upload once, unless I've
   changed my choice since.
+- An upload's outcome is shown even if I changed team while it was under way. "Uploaded" gives way to
+  a failed refresh's message, but only once its trace is listed. The message that a report failed
+  stays until I ask for another or change team.
 - Pressing Report closes the open report at once. A spreadsheet that's still on its way is then
   dropped, as it is on a change of team. An upload leaves the report open.
 - A CSV trace needs a clock if its first character, after any blank space, is `$`.

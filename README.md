@@ -49,6 +49,9 @@ chosen name, the trace isn't sent, and the next press uses whichever is then cho
 share a name are shown as `soc (newest, saved …)` and `soc (1 behind, saved …)`. A report names its
 rule set, and says when that was saved and when its trace was uploaded.
 
+If an upload fails, the page says so, with the file's name, until you upload again, change team or
+log out.
+
 ## Traces
 
 A CSV trace has a row for every cycle. The first column is `cycle`, which starts at any number

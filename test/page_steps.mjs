@@ -342,7 +342,7 @@ async function aRefusedUploadIsShownAndCanBeTriedAgain() {
   const tab = await logIn("cy")
   tab.beforeRequest = method => method === "POST" && call(token, "DELETE", rules)
   await upload(tab, "run.csv", cleanTrace)
-  assert.equal(tab.text("message"), "it wasn't found")
+  assert.equal(tab.text("message"), "The upload of run.csv failed: it wasn't found")
   assert.deepEqual(verdicts(tab), [])
   await tab.click("Upload")
   assert.equal(tab.text("message"), "run.csv wasn't sent: the rule set soc has been deleted.")

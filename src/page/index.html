@@ -9,7 +9,7 @@
   fieldset { border: 1px solid #ccc; margin: 0 0 0.5rem }
   table { border-collapse: collapse; width: 100%; margin: 1rem 0 }
   th, td { text-align: left; padding: 0.3rem 0.6rem; border-bottom: 1px solid #ccc }
-  #message { min-height: 1.5em; font-weight: bold }
+  #message { min-height: 1.5em; font-weight: bold; white-space: pre-line }
 </style>
 <script type="module" src="/page.js"></script>
 

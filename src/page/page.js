@@ -1,14 +1,13 @@
 // Lets a member upload a trace and read its report. What the server sends only ever goes into the
 // page as text.
 const element = id => document.getElementById(id)
-const say = text => { element("message").textContent = text }
 const teamPath = () => `/teams/${element("team").value}`
 const localTime = moment => new Date(moment).toLocaleString()
 
 let token = null
 let nextRefresh = null
-let lastFailure = null
 let hasTeams = false
+let uploadedId = null  // of the trace that the page has just said was uploaded
 
 // Rule sets, newest first: those in the menu, and those that it had when the member last used it.
 let offered = []
@@ -18,6 +17,15 @@ let needsRuleSets = true
 // Where each page of traces starts, from the newest to the one that's wanted.
 let cursors = [""]
 const tracesPath = () => `${teamPath()}/traces?from=${encodeURIComponent(cursors.at(-1))}`
+
+// Each topic has a line of its own, so that its messages leave the others' alone.
+const messages = { upload: "", report: "", page: "" }
+
+function say(topic, text) {
+  if (messages[topic] === text) return  // A screen reader would say it all again.
+  messages[topic] = text
+  element("message").textContent = Object.values(messages).filter(line => line).join("\n")
+}
 
 async function send(method, path, body, type = "application/json") {
   const headers = {}
@@ -58,7 +66,7 @@ const beginReportTurn = turns()
 // Makes an event handler that shows its failure.
 const handler = action => async event => {
   event?.preventDefault()
-  try { await action() } catch (failure) { say(failure.message) }
+  try { await action() } catch (failure) { say("page", failure.message) }
 }
 
 function make(tag, properties, ...children) {
@@ -81,7 +89,7 @@ async function logIn() {
   token = session.token
   element("login").hidden = true
   element("work").hidden = false
-  say("")
+  say("page", "")
   await refresh()
 }
 
@@ -92,6 +100,7 @@ async function logOut() {
 // Nothing of the last team's may stay, in case the new one's doesn't arrive.
 async function changeTeam() {
   closeReport()
+  say("upload", "")
   for (const id of ["newer", "older"]) element(id).hidden = true
   for (const id of ["rule-set", "traces"]) element(id).replaceChildren()
   offered = []
@@ -109,13 +118,14 @@ async function turnTo(wanted) {
 async function refresh() {
   try {
     if (!hasTeams) await showTeams()
-    if (!element("team").value) return say("You aren't in a team yet.")
+    if (!element("team").value) return say("page", "You aren't in a team yet.")
     if (needsRuleSets) await showRuleSets()
     await showTraces()
-    if (element("message").textContent === lastFailure) say("")
+    say("page", "")
   } catch (failure) {
-    lastFailure = failure.message
-    say(lastFailure)
+    // Until its trace is listed, only "Uploaded" says that it needn't be sent again.
+    if (element(`open-${uploadedId}`)) say("upload", "")
+    say("page", failure.message)
     refreshSoon()
   }
 }
@@ -191,54 +201,69 @@ async function showTraces() {
   if (traces.some(trace => trace.verdict === "waiting")) refreshSoon()
 }
 
+// Says why the page won't send a trace.
+class Objection extends Error {}
+
 // The clock and scope stay in their fields for the next dump, so they mustn't be sent with CSV.
 function samplingQuery(file) {
   if (!/\.vcd$/i.test(file.name)) return ""
   const [clock, scope] = ["clock", "scope"].map(id => encodeURIComponent(element(id).value.trim()))
-  if (!clock) throw new Error(`${file.name} needs the name of its clock.`)
+  if (!clock) throw new Objection(`${file.name} needs the name of its clock.`)
   return scope ? `&clock=${clock}&scope=${scope}` : `&clock=${clock}`
 }
 
-// Brings the menu up to date. If a trace shouldn't be sent against the chosen rule set, says why.
-async function objectionToRuleSet() {
-  if (!element("team").value) return "choose a team."
+// Brings the menu up to date, and objects if the member should choose again.
+async function checkRuleSet(file) {
+  const objection = why => new Objection(`${file.name} wasn't sent: ${why}`)
+  if (!element("team").value) throw objection("choose a team.")
   const [chosen, known] = [offered.find(each => each.id === element("rule-set").value), noticed]
   const ruleSets = await showRuleSets()
   noticed = offered
-  if (!chosen) return "choose a rule set."
+  if (!chosen) throw objection("choose a rule set.")
 
   const newest = ruleSets.find(each => each.name === chosen.name)
   if (newest && ![chosen, ...known].some(each => each.id === newest.id)) {
-    return `there's a newer rule set named ${chosen.name}. Choose one, and press Upload again.`
+    throw objection(`there's a newer rule set named ${chosen.name}. Choose one, and press Upload again.`)
   }
 
-  const isDeleted = !ruleSets.some(each => each.id === chosen.id)
-  return isDeleted ? `the rule set ${chosen.name} has been deleted.` : null
+  if (!ruleSets.some(each => each.id === chosen.id)) {
+    throw objection(`the rule set ${chosen.name} has been deleted.`)
+  }
+}
+
+// Sends the file with the choices as they are now, and returns its trace's id.
+async function sendTrace(file) {
+  const sampling = samplingQuery(file)
+  const urgency = element("urgent").checked ? "&urgent=true" : ""
+  const query = `name=${encodeURIComponent(file.name)}${sampling}${urgency}`
+  const path = `${teamPath()}/rule-sets/${element("rule-set").value}/traces?${query}`
+  await checkRuleSet(file)
+  const response = await send("POST", path, file, sampling ? "text/plain" : "text/csv")
+  return (await response.json()).id
 }
 
 async function upload() {
   const [file] = element("file").files
-  const sampling = samplingQuery(file)
-  const urgency = element("urgent").checked ? "&urgent=true" : ""
-  const path = `${teamPath()}/rule-sets/${element("rule-set").value}/traces`
-  say(`Uploading ${file.name}…`)
+  uploadedId = null
+  say("upload", `Uploading ${file.name}…`)
   element("send").disabled = true
   try {
-    const objection = await objectionToRuleSet().catch(failure => failure.message)
-    if (objection) return say(`${file.name} wasn't sent: ${objection}`)
-    const type = sampling ? "text/plain" : "text/csv"
-    await send("POST", `${path}?name=${encodeURIComponent(file.name)}${sampling}${urgency}`, file, type)
+    uploadedId = await sendTrace(file)
+  } catch (failure) {
+    if (failure instanceof Objection) return say("upload", failure.message)
+    return say("upload", `The upload of ${file.name} failed: ${failure.message}`)
   } finally {
     element("send").disabled = false
   }
   element("urgent").checked = false
-  say(`Uploaded ${file.name}.`)
+  say("upload", `Uploaded ${file.name}.`)
   await turnTo([""])
 }
 
 // No reply that's still on its way can open a report, or download its sheet, after this.
 function closeReport() {
   element("report").hidden = true
+  say("report", "")
   return beginReportTurn()
 }
 
@@ -253,10 +278,14 @@ async function openReport(team, trace) {
     element("sheet").onclick = handler(() => download(`${path}/violations.csv`, trace.name, isLatest))
     showReport(report, ruleSet)
   } catch (failure) {
-    if (!isLatest()) return
-    say(`The report on ${trace.name} couldn't be loaded: ${failure.message}`)
-    element("message").scrollIntoView()
+    if (isLatest()) sayUnloaded(`The report on ${trace.name}`, failure)
   }
+}
+
+// The button that was pressed may be far below the message.
+function sayUnloaded(what, failure) {
+  say("report", `${what} couldn't be loaded: ${failure.message}`)
+  element("message").scrollIntoView()
 }
 
 function showReport(report, ruleSet) {
@@ -279,10 +308,15 @@ function showReport(report, ruleSet) {
 
 // A plain link wouldn't send the token.
 async function download(path, traceName, isStillWanted) {
-  const sheet = await (await send("GET", path)).blob()
-  if (!isStillWanted()) return
-  const href = URL.createObjectURL(sheet)
-  make("a", { href, download: `violations-${traceName.replace(/\.(csv|vcd)$/, "")}.csv` }).click()
+  say("report", "")
+  try {
+    const sheet = await (await send("GET", path)).blob()
+    if (!isStillWanted()) return
+    const href = URL.createObjectURL(sheet)
+    make("a", { href, download: `violations-${traceName.replace(/\.(csv|vcd)$/, "")}.csv` }).click()
+  } catch (failure) {
+    if (isStillWanted()) sayUnloaded(`The spreadsheet for ${traceName}`, failure)
+  }
 }
 
 element("login").onsubmit = handler(logIn)
