@@ -1,6 +1,6 @@
 // Just enough of a browser to run the page: it loads the real markup and script from the server,
 // and makes real requests. It has no layout. A script that uses anything that isn't here fails, and
-// that includes innerHTML.
+// that includes innerHTML, and what a page doesn't get over plain HTTP, such as crypto.randomUUID.
 import assert from "node:assert/strict"
 import vm from "node:vm"
 
@@ -137,6 +137,7 @@ export class Tab {
         createElement: tag => new Element(this, tag),
       },
       fetch: (path, options) => this.#fetch(path, options),
+      crypto: { getRandomValues: array => crypto.getRandomValues(array) },
       location: { reload: () => { this.#isReloading = true } },
       setTimeout: action => { this.#timers.set(++this.#lastTimer, action); return this.#lastTimer },
       clearTimeout: id => this.#timers.delete(id),
@@ -154,7 +155,7 @@ export class Tab {
     if (this.isOffline) throw new TypeError("Failed to fetch")
     await this.beforeRequest?.(options.method)
     this.lastAuthorization = options.headers?.authorization
-    const headers = { ...options.headers, "sec-fetch-site": "same-origin" }
+    const headers = { ...options.headers }
     if (options.method === "POST") headers.origin = this.origin
     return this.network({ method: options.method, path }, async () => {
       const response = await fetch(new URL(path, this.origin), { ...options, headers })
@@ -181,10 +182,15 @@ export class Tab {
 
   options(label) { return this.field(label).children.map(option => option.textContent) }
 
-  async choose(label, text) {
-    const select = this.field(label)
-    select.value = only(select.children.filter(each => each.textContent === text), text).value
-    if (select.onchange) await this.#fire(select.onchange)
+  // `properties` has the field's new value, files or tick.
+  async change(label, properties) {
+    const field = Object.assign(this.field(label), properties)
+    if (field.onchange) await this.#fire(field.onchange)
+  }
+
+  choose(label, text) {
+    const { value } = only(this.field(label).children.filter(each => each.textContent === text), text)
+    return this.change(label, { value })
   }
 
   buttons(text, within = this.root) {

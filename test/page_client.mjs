@@ -42,7 +42,7 @@ export async function logIn(name, typedPassword) {
 }
 
 export async function upload(tab, name, contents) {
-  tab.field("Trace").files = [new File([contents], name)]
+  await tab.change("Trace", { files: [new File([contents], name)] })
   await tab.click("Upload")
 }
 

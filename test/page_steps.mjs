@@ -329,12 +329,47 @@ async function aFailedUploadsMessageOutlastsEveryRefresh() {
   tab.isOffline = false
   await settle(tab)
   assert.deepEqual(verdicts(tab), ["long.csv: clean"])
-  assert.match(tab.text("message"), /run\.csv/)
+  assert.match(tab.text("message"), /^run\.csv may not have been saved/)
   assert.deepEqual([tab.text("message"), refreshFailure], [failure, "Failed to fetch"])
 
   await tab.click("Upload")
   assert.equal(tab.text("message"), "Uploaded run.csv.")
   assert.deepEqual((await tracesOf(member)).map(trace => trace.name), ["run.csv", "long.csv"])
+}
+
+// The server accepts the next upload, and the page never hears so.
+function loseNextUploadsReply(tab) {
+  const usual = tab.network
+  tab.network = async (request, send) => {
+    if (request.method !== "POST") return send()
+    tab.network = usual
+    await send()
+    throw new TypeError("Failed to fetch")
+  }
+}
+
+async function anUploadWhoseReplyIsLostIsListedAndSavedOnce() {
+  const { member, tab } = await logInWithSoc("xi")
+  loseNextUploadsReply(tab)
+  await upload(tab, "run.csv", heldForOne)
+  await settle(tab)
+  assert.deepEqual(verdicts(tab), ["run.csv: violated"])
+  assert.match(tab.text("message"), /^run\.csv may not have been saved/)
+
+  for (const copies of [1, 2]) {
+    await tab.click("Upload")
+    assert.equal(tab.text("message"), "Uploaded run.csv.")
+    assert.equal((await tracesOf(member)).length, copies)
+  }
+}
+
+async function aFileThatIsPickedAfterALostReplyIsANewTrace() {
+  const { tab } = await logInWithSoc("yan")
+  loseNextUploadsReply(tab)
+  await upload(tab, "run.csv", heldForOne)
+  await upload(tab, "run.csv", heldForTwo)
+  await settle(tab)
+  assert.deepEqual(verdicts(tab), ["run.csv: clean", "run.csv: violated"])
 }
 
 async function aRefusedUploadIsShownAndCanBeTriedAgain() {
@@ -567,6 +602,8 @@ try {
   await aLateReplyNeverShowsAnotherTracesReport()
   await aLateListTakesNoTraceOffThePage()
   await aLateLoginLeavesALaterOneAlone()
+  await anUploadWhoseReplyIsLostIsListedAndSavedOnce()
+  await aFileThatIsPickedAfterALostReplyIsANewTrace()
   await aFailedUploadsMessageOutlastsEveryRefresh()
   await aRefusedUploadIsShownAndCanBeTriedAgain()
   await loggingInAndOut()
