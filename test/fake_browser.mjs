@@ -90,7 +90,7 @@ function parse(tab, markup) {
 }
 
 // Its body has all arrived, so the page never waits to read it.
-const replyOf = (status, body) => ({
+export const replyOf = (status, body) => ({
   status,
   ok: status < 300,
   text: async () => body,

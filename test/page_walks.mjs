@@ -21,9 +21,12 @@ class Walk {
   network = new PoorNetwork()
   teams = []  // each with its `ruleSets`, newest first
   slowTraces = new Set()  // the ids of those that lists say are still waiting
-  lastPress = null  // of Upload, with what the member could see then
+  presses = []  // of Upload, with what the member could see then
+  wanted = new Set()  // the ids that were saved for the one trace that the member now wants
+  savedFor = new Map()  // for each id, the first such set that it was in
   lastAsked = null  // the server's report on the trace whose Report was pressed last
   choice = ""  // the rule set that the member last saw chosen
+  timerRuns = 0
   #random
 
   constructor(seed) { this.#random = Math.imul(seed, 0x9e3779b1) >>> 0 }
@@ -34,6 +37,7 @@ class Walk {
   }
 
   get team() { return this.teams.find(each => each.team.endsWith(this.tab.field("Team").value)) }
+  get lastPress() { return this.presses.at(-1) }
   get menu() { return this.tab.field("Rule set") }
   get offered() { return this.menu.children.map(option => option.value).filter(id => id) }
   get isIdle() { return !this.network.calls.length && !this.tab.hasTimers }
@@ -48,7 +52,7 @@ class Walk {
       const path = `${team.team}/rule-sets/${team.ruleSets[0].id}/traces?name=run.csv`
       for (const file of [newFile(), newFile()]) await call(token, "POST", path, file)
       await this.awaitChecks(team)
-      this.teams.push({ ...team, color, announced: [] })
+      this.teams.push({ ...team, color })
     }
 
     this.tab = await logIn(name)
@@ -58,7 +62,10 @@ class Walk {
       if (!isUpload(request)) return this.network.carry(request, send)
       const press = Object.assign(this.lastPress, { sentTo: request.path })
       return this.network.carry(request, this.uploader(send)).then(async reply => {
-        if (reply.ok) press.team.announced.push(press.traceId = (await reply.json()).id)
+        press.status = reply.status
+        if (!reply.ok) return reply
+        press.traceId = (await reply.json()).id
+        this.wanted = new Set()
         return reply
       })
     }
@@ -71,7 +78,11 @@ class Walk {
     return async () => {
       const reply = await send()
       await this.awaitChecks(press.team)
-      if (reply.ok) this.slowTraces.add((await reply.json()).id)
+      if (!reply.ok) return reply
+      const { id } = await reply.json()
+      this.slowTraces.add(id)
+      press.wanted.add(id)
+      this.savedFor.set(id, this.savedFor.get(id) ?? press.wanted)
       return reply
     }
   }
@@ -91,6 +102,7 @@ class Walk {
   memberSteps = {
     chooseTeam() {
       this.tab.choose("Team", this.teams.find(each => each !== this.team).color)
+      this.wanted = new Set()
       this.choice = ""
       this.lastAsked = null
       if (this.lastPress) this.lastPress.wasLeft = true
@@ -99,12 +111,13 @@ class Walk {
       const option = this.pick(this.menu.children.filter(each => each.value !== this.menu.value))
       if (!option) return
       this.tab.choose("Rule set", option.textContent)
+      this.wanted = new Set()
       this.choice = option.value
     },
     pressUpload() {
       if (this.isUploading) return
-      const { team, offered } = this
-      this.lastPress = { team, offered, chosen: this.menu.value, saved: [...team.ruleSets] }
+      const { team, offered, wanted } = this
+      this.presses.push({ team, offered, wanted, chosen: this.menu.value, saved: [...team.ruleSets] })
       this.tab.click("Upload")
     },
     async pressReport() {
@@ -117,11 +130,26 @@ class Walk {
     pressDownload() {
       if (this.tab.buttons("Download violations").length) this.tab.click("Download violations")
     },
-    pickFile() { this.tab.field("Trace").files = [newFile()] },
+    changeAField() {
+      const [label, ...changes] = this.pick([
+        ["Trace", { files: [newFile()] }],
+        ["Trace", { files: this.tab.field("Trace").files }],
+        ["Urgent", { checked: !this.tab.field("Urgent").checked }],
+        ["Urgent", { checked: true }, { checked: false }],
+        [this.pick(["Clock", "Scope"]), { value: "tb" }, { value: "" }],
+      ])
+
+      for (const properties of changes) this.tab.change(label, properties)
+      this.wanted = new Set()
+    },
   }
 
   otherSteps = {
-    runTimers() { this.tab.runTimers() },
+    // A stray request may be overtaken by a refresh or two, but it doesn't take forever.
+    async runTimers() {
+      if (++this.timerRuns % 3 === 0) await this.network.serveStrays()
+      this.tab.runTimers()
+    },
     finishChecks() { this.slowTraces.clear() },
     async saveRuleSet() {
       this.team.ruleSets.unshift(await saveRuleSet(this.team, this.pick(["soc", "soc", "uart"])))
@@ -140,10 +168,12 @@ class Walk {
     if (this.log.length % 40 === 39) return ["calmDown", this.calmDown]
     const call = this.pick(this.network.moving)
     if (!call || this.pick([true, false])) {
+      if (this.pick([true, false, false, false])) return ["pressUpload", this.memberSteps.pressUpload]
       return this.pick(Object.entries({ ...this.memberSteps, ...this.otherSteps }))
     }
 
-    const move = this.pick(["serve", "stall", "deliver", "deliver", "deliver", "deliver", "lose"])
+    const fault = this.pick(["lose", "cutOff", "timeOut"])
+    const move = this.pick(["serve", "stall", "deliver", "deliver", isUpload(call) ? fault : "deliver", fault])
     return [`${move} ${call.method} ${call.path}`, () => this.network[move](call)]
   }
 
@@ -224,7 +254,19 @@ const checks = [
     else if (!lastPress.wasListed) assert.equal(said, lastPress.outcome)
   },
 
-  function soIsWhyThereIsNoReport({ tab, lastAsked, network, messages }) {
+  function anUploadWithNoClearAnswerIsNotCalledAFailure({ lastPress }) {
+    if (!lastPress?.outcome || !lastPress.sentTo || lastPress.status < 500) return
+    assert.match(lastPress.outcome, /^run\.csv may not have been saved/)
+  },
+
+  function eachTraceThatWasWantedIsSavedOnceAndStandsForNoOther({ presses, savedFor }) {
+    for (const { wanted, status } of presses) {
+      assert(wanted.size <= 1 && [...wanted].every(id => savedFor.get(id) === wanted))
+      assert.notEqual(status, 409)
+    }
+  },
+
+  function whyThereIsNoReportIsSaid({ tab, lastAsked, network, messages }) {
     const isSaid = messages.some(line => line.startsWith("The report on run.csv couldn't be loaded"))
     if (!lastAsked || tab.text("report")) assert(!isSaid)
     else assert(isSaid || network.calls.length > 0)
@@ -234,11 +276,11 @@ const checks = [
     if (isIdle) assert(messages.every(line => line.includes("run.csv")))
   },
 
-  async function thePageRestsOnlyOnceItsListsAreRight({ isIdle, tab, team, offered, lastPress }) {
+  async function thePageRestsOnlyOnceItsListsAreRight({ isIdle, tab, network, team, offered, lastPress }) {
     if (!isIdle) return
+    await network.serveStrays()
     const listed = tab.buttons("Report").map(button => button.id.replace("open-", ""))
-    const saved = (await tracesOf(team)).map(trace => trace.id)
-    assert(listed.every(id => saved.includes(id)) && team.announced.every(id => listed.includes(id)))
+    assert.deepEqual(listed, (await tracesOf(team)).map(trace => trace.id))
     assert(tab.cells("traces").every(([, , verdict]) => verdict === "violated"))
 
     assert(offered.length > 0)
