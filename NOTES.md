@@ -1,7 +1,9 @@
 # Notes
 
 ## Open questions
-None.
+- Should pressing Upload again leave one copy even after a day? The server forgets an upload's
+  `Idempotency-Key` then, so a later press saves a second. Keeping keys longer would change what
+  scripts' repeats do, so it's left at a day.
 
 ## Rules that must always hold
 1. The violation that I'm shown for a rule is the earliest: the rule fails at that cycle, and at no
@@ -36,6 +38,9 @@ None.
   If pressing Upload couldn't bring the menu up to date, the trace isn't sent. The menu then catches
   up by itself, and a newer rule set that it finds still holds the next upload once, unless I've
   changed my choice since.
+- An upload that gets a 5xx reply is treated as one that got none. The page then turns to the newest
+  traces, and looks for the trace less and less often, for about an hour. Changing the team, rule
+  set, Urgent box, clock or scope makes the next upload a new trace, even if it's changed back.
 - An upload's outcome is shown even if I changed team while it was under way. "Uploaded" gives way to
   a failed refresh's message, but only once its trace is listed. The message that a report failed
   stays until I ask for another or change team.

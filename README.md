@@ -50,7 +50,9 @@ share a name are shown as `soc (newest, saved â€¦)` and `soc (1 behind, saved â€
 rule set, and says when that was saved and when its trace was uploaded.
 
 If an upload fails, the page says so, with the file's name, until you upload again, change team or
-log out.
+log out. If it gets no reply, the trace may or may not have been saved, and the list comes to show it
+if it was. Pressing Upload again within a day, with the file and the choices untouched, leaves just
+one copy. After "Uploaded", or once you pick a file or change a choice, the next upload is a new trace.
 
 ## Traces
 

@@ -372,6 +372,22 @@ async function aFileThatIsPickedAfterALostReplyIsANewTrace() {
   assert.deepEqual(verdicts(tab), ["run.csv: clean", "run.csv: violated"])
 }
 
+async function choosingARuleSetAfterALostReplyBeginsANewTrace() {
+  const { member, soc, tab } = await logInWithSoc("zed")
+  loseNextUploadsReply(tab)
+  await upload(tab, "run.csv", heldForOne)
+
+  // The menu gains a newer soc unasked. The member looks at that, and goes back to the old one.
+  await saveRuleSet(member, "soc", 3)
+  tab.isOffline = true
+  await tab.click("Upload")
+  tab.isOffline = false
+  await settle(tab)
+  for (const label of tab.options("Rule set")) await tab.choose("Rule set", label)
+  await tab.click("Upload")
+  assert.deepEqual((await tracesOf(member)).map(trace => trace.rule_set), [soc.id, soc.id])
+}
+
 async function aRefusedUploadIsShownAndCanBeTriedAgain() {
   const { token, rules } = await newMember("cy")
   const tab = await logIn("cy")
@@ -604,6 +620,7 @@ try {
   await aLateLoginLeavesALaterOneAlone()
   await anUploadWhoseReplyIsLostIsListedAndSavedOnce()
   await aFileThatIsPickedAfterALostReplyIsANewTrace()
+  await choosingARuleSetAfterALostReplyBeginsANewTrace()
   await aFailedUploadsMessageOutlastsEveryRefresh()
   await aRefusedUploadIsShownAndCanBeTriedAgain()
   await loggingInAndOut()

@@ -6,7 +6,9 @@ const localTime = moment => new Date(moment).toLocaleString()
 
 let token = null
 let nextRefresh = null
+let nextLook = null
 let hasTeams = false
+let unconfirmed = null  // the last upload and its key, until it's accepted or anything is changed
 let uploadedId = null  // of the trace that the page has just said was uploaded
 
 // Rule sets, newest first: those in the menu, and those that it had when the member last used it.
@@ -27,13 +29,12 @@ function say(topic, text) {
   element("message").textContent = Object.values(messages).filter(line => line).join("\n")
 }
 
-async function send(method, path, body, type = "application/json") {
-  const headers = {}
-  if (token) headers.authorization = `Bearer ${token}`
-  if (body) headers["content-type"] = type
-  const response = await fetch(path, { method, headers, body })
-  if (!response.ok) throw new Error((await response.json()).message)
-  return response
+// A failure has a `status` only if the server said what was wrong.
+async function send(method, path, body, headers = body && { "content-type": "application/json" }) {
+  const authorization = token && { authorization: `Bearer ${token}` }
+  const response = await fetch(path, { method, headers: { ...headers, ...authorization }, body })
+  if (response.ok) return response
+  throw Object.assign(new Error((await response.json()).message), { status: response.status })
 }
 
 const get = async path => (await send("GET", path)).json()
@@ -100,6 +101,7 @@ async function logOut() {
 // Nothing of the last team's may stay, in case the new one's doesn't arrive.
 async function changeTeam() {
   closeReport()
+  beginNewTrace()
   say("upload", "")
   for (const id of ["newer", "older"]) element(id).hidden = true
   for (const id of ["rule-set", "traces"]) element(id).replaceChildren()
@@ -135,6 +137,17 @@ function refreshSoon() {
   nextRefresh = setTimeout(refresh, 2000)
 }
 
+// The server may still be saving an upload that got no reply. This looks for it less and less often,
+// for about an hour.
+function keepLooking(seconds = 2) {
+  clearTimeout(nextLook)
+  if (seconds > 3600) return
+  nextLook = setTimeout(() => {
+    keepLooking(2 * seconds)
+    return refresh()
+  }, 1000 * seconds)
+}
+
 async function showTeams() {
   offer("team", await getAll("/teams", "teams"))
   hasTeams = true
@@ -150,7 +163,6 @@ async function showRuleSets() {
     return ruleSets
   } catch (failure) {
     if (isLatest()) needsRuleSets = true
-    refreshSoon()
     throw failure
   }
 }
@@ -164,6 +176,11 @@ function offerRuleSets(ruleSets) {
   if (isKept) element("rule-set").value = chosen
   offered = ruleSets
   if (wasEmpty) noticed = offered
+}
+
+function chooseRuleSet() {
+  noticed = offered
+  beginNewTrace()
 }
 
 // Two of one name may have been saved in the same second, so each also has its place among them.
@@ -231,15 +248,31 @@ async function checkRuleSet(file) {
   }
 }
 
+// The server saves only one trace for a key. A page that's served over plain HTTP has no
+// crypto.randomUUID, and a browser may fire no event when a file of the same name is picked.
+function idempotencyKey(file, path) {
+  if (unconfirmed?.file !== file || unconfirmed.path !== path) {
+    unconfirmed = { file, path, key: crypto.getRandomValues(new Uint32Array(4)).join("-") }
+  }
+
+  return unconfirmed.key
+}
+
+function beginNewTrace() { unconfirmed = null }
+
 // Sends the file with the choices as they are now, and returns its trace's id.
 async function sendTrace(file) {
   const sampling = samplingQuery(file)
   const urgency = element("urgent").checked ? "&urgent=true" : ""
   const query = `name=${encodeURIComponent(file.name)}${sampling}${urgency}`
   const path = `${teamPath()}/rule-sets/${element("rule-set").value}/traces?${query}`
+  const headers = {
+    "content-type": sampling ? "text/plain" : "text/csv",
+    "idempotency-key": idempotencyKey(file, path),
+  }
+
   await checkRuleSet(file)
-  const response = await send("POST", path, file, sampling ? "text/plain" : "text/csv")
-  return (await response.json()).id
+  return (await (await send("POST", path, file, headers)).json()).id
 }
 
 async function upload() {
@@ -249,14 +282,19 @@ async function upload() {
   element("send").disabled = true
   try {
     uploadedId = await sendTrace(file)
+    beginNewTrace()
+    element("urgent").checked = false
+    say("upload", `Uploaded ${file.name}.`)
   } catch (failure) {
     if (failure instanceof Objection) return say("upload", failure.message)
-    return say("upload", `The upload of ${file.name} failed: ${failure.message}`)
+    if (failure.status < 500) return say("upload", `The upload of ${file.name} failed: ${failure.message}`)
+    const cause = failure.status ? failure.message : "no reply came from the server"
+    say("upload", `${file.name} may not have been saved (${cause}). Press Upload to try again.`)
+    keepLooking()
   } finally {
     element("send").disabled = false
   }
-  element("urgent").checked = false
-  say("upload", `Uploaded ${file.name}.`)
+
   await turnTo([""])
 }
 
@@ -322,5 +360,6 @@ async function download(path, traceName, isStillWanted) {
 element("login").onsubmit = handler(logIn)
 element("logout").onclick = handler(logOut)
 element("team").onchange = handler(changeTeam)
-element("rule-set").onchange = () => { noticed = offered }
+element("rule-set").onchange = chooseRuleSet
+for (const id of ["file", "urgent", "clock", "scope"]) element(id).onchange = beginNewTrace
 element("upload").onsubmit = handler(upload)
