@@ -11,6 +11,8 @@ const walks = 60
 const stepsPerWalk = 150
 
 const isUpload = ({ method }) => method === "POST"
+const traceIdOf = button => button.id.replace("open-", "")
+const listedIds = tab => tab.buttons("Report").map(traceIdOf)
 
 // Every trace is violated and has the same name, but its cycles are its own.
 let lastCycle = 0
@@ -21,7 +23,7 @@ class Walk {
   network = new PoorNetwork()
   teams = []  // each with its `ruleSets`, newest first
   slowTraces = new Set()  // the ids of those that lists say are still waiting
-  presses = []  // of Upload, with what the member could see then
+  presses = []  // of Upload, each with what the member could see then, and what came of it
   wanted = new Set()  // the ids that were saved for the one trace that the member now wants
   savedFor = new Map()  // for each id, the first such set that it was in
   lastAsked = null  // the server's report on the trace whose Report was pressed last
@@ -35,6 +37,8 @@ class Walk {
     this.#random = (Math.imul(this.#random, 1_664_525) + 1_013_904_223) >>> 0
     return items[Math.floor(this.#random / 2 ** 32 * items.length)]
   }
+
+  oneIn(count) { return this.pick([...Array(count).keys()]) === 0 }
 
   get team() { return this.teams.find(each => each.team.endsWith(this.tab.field("Team").value)) }
   get lastPress() { return this.presses.at(-1) }
@@ -124,7 +128,7 @@ class Walk {
       const button = this.pick(this.tab.buttons("Report").filter(each => !each.disabled))
       if (!button) return
       const { token, team } = this.team
-      this.lastAsked = await call(token, "GET", `${team}/traces/${button.id.replace("open-", "")}`)
+      this.lastAsked = await call(token, "GET", `${team}/traces/${traceIdOf(button)}`)
       this.tab.click("Report", button.closest("tr"))
     },
     pressDownload() {
@@ -163,17 +167,19 @@ class Walk {
     },
   }
 
-  // The network mostly works, or the member would get nowhere.
+  // The network mostly works, or the member would get nowhere. Uploads get more than their share of
+  // steps, and of faults.
   nextStep() {
     if (this.log.length % 40 === 39) return ["calmDown", this.calmDown]
     const call = this.pick(this.network.moving)
-    if (!call || this.pick([true, false])) {
-      if (this.pick([true, false, false, false])) return ["pressUpload", this.memberSteps.pressUpload]
+    if (!call || this.oneIn(2)) {
+      if (this.oneIn(4)) return ["pressUpload", this.memberSteps.pressUpload]
       return this.pick(Object.entries({ ...this.memberSteps, ...this.otherSteps }))
     }
 
-    const fault = this.pick(["lose", "cutOff", "timeOut"])
-    const move = this.pick(["serve", "stall", "deliver", "deliver", isUpload(call) ? fault : "deliver", fault])
+    const move = this.oneIn(isUpload(call) ? 3 : 6)
+      ? this.pick(["lose", "cutOff", "timeOut"])
+      : this.pick(["serve", "stall", "deliver", "deliver", "deliver"])
     return [`${move} ${call.method} ${call.path}`, () => this.network[move](call)]
   }
 
@@ -189,7 +195,8 @@ class Walk {
     for (let rounds = 0; !this.isIdle; rounds++) {
       assert(rounds < 200, "the page never stopped refreshing")
       this.slowTraces.clear()
-      const call = this.pick(this.network.moving) ?? (!this.tab.hasTimers && this.pick(this.network.calls))
+      const { moving, calls } = this.network
+      const call = this.pick(moving.length || this.tab.hasTimers ? moving : calls)
       if (call) await this.take(`deliver ${call.path}`, () => this.network.deliver(call))
       else await this.take("runTimers", this.otherSteps.runTimers)
     }
@@ -226,10 +233,13 @@ const checks = [
 
   function aReportIsTheOneThatWasAskedForLast({ tab, team, lastAsked }) {
     if (!tab.text("report")) return
-    const ruleSet = team.ruleSets.find(each => each.id === lastAsked?.rule_set)
-    assert.equal(tab.text("report-note"), `Cycles ${lastAsked?.first_cycle} to ${lastAsked?.last_cycle}`)
-    assert.equal(tab.text("report-uploaded"), `Uploaded ${localTime(lastAsked.uploaded_at)}`)
-    assert.equal(tab.text("report-rule-set"), `Rule set ${ruleSet.name}, saved ${localTime(ruleSet.saved_at)}`)
+    assert(lastAsked)
+    const ruleSet = team.ruleSets.find(each => each.id === lastAsked.rule_set)
+    assert.deepEqual(["report-note", "report-uploaded", "report-rule-set"].map(id => tab.text(id)), [
+      `Cycles ${lastAsked.first_cycle} to ${lastAsked.last_cycle}`,
+      `Uploaded ${localTime(lastAsked.uploaded_at)}`,
+      `Rule set ${ruleSet.name}, saved ${localTime(ruleSet.saved_at)}`,
+    ])
   },
 
   async function soIsASpreadsheet({ tab, lastAsked }) {
@@ -249,7 +259,7 @@ const checks = [
       Object.assign(lastPress, { outcome: said, wasLeft: false })
     }
 
-    lastPress.wasListed ||= tab.buttons("Report").some(button => button.id === `open-${lastPress.traceId}`)
+    lastPress.wasListed ||= listedIds(tab).includes(lastPress.traceId)
     if (lastPress.wasLeft) assert.equal(said, undefined)
     else if (!lastPress.wasListed) assert.equal(said, lastPress.outcome)
   },
@@ -279,8 +289,7 @@ const checks = [
   async function thePageRestsOnlyOnceItsListsAreRight({ isIdle, tab, network, team, offered, lastPress }) {
     if (!isIdle) return
     await network.serveStrays()
-    const listed = tab.buttons("Report").map(button => button.id.replace("open-", ""))
-    assert.deepEqual(listed, (await tracesOf(team)).map(trace => trace.id))
+    assert.deepEqual(listedIds(tab), (await tracesOf(team)).map(trace => trace.id))
     assert(tab.cells("traces").every(([, , verdict]) => verdict === "violated"))
 
     assert(offered.length > 0)
