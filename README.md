@@ -248,9 +248,12 @@ Also only tested:
   test/largest_dump.py tries. slow/costliest_dumps.py, which is run by hand, tries such dumps against
   the largest rule sets. The slowest took under five minutes, and a check may take thirty.
 - The page logs in, uploads, marks urgent traces, follows a check, says when one has failed, reaches
-  every trace, shows its report with any times, and downloads the spreadsheet. After a lost or late
-  reply, its lists come right by themselves. test/page.sh runs its script against the built server,
-  in a small stand-in for a browser. That needs Node.js 20 or later as the command `nodejs`, and is
-  skipped without it.
+  every trace, shows its report with any times, and downloads the spreadsheet. test/page.sh runs its
+  script against the built server, in a small stand-in for a browser on plain HTTP. That needs
+  Node.js 20 or later as the command `nodejs`, and is skipped without it.
+- Whichever replies are lost or late, the page sends no trace past a newer rule set that it hadn't
+  offered, shows only the report that was asked for last, keeps a failed upload's message, and saves
+  a repeated upload once. Its lists come right by themselves, if a lost upload is saved within about
+  an hour. test/page.sh checks those at each step of 60 random walks on a poor network.
 
 Not tested: how the page looks, or anything else that takes a real browser.
